@@ -5,8 +5,12 @@ import ./cell { Cell }
 import ./pattern { Pattern, random_place }
 import ./vector { Vector }
 
-const patch_count = 16
-const weakest_grain = 0.3
+const patch_count = 12
+const weakest_grain = 0.1
+
+// A grain that ran east and west would let its birds swing smoothly from north to south. Within
+// this angle of north, they hold out and then snap.
+const widest_slant = 0.36 * pi
 
 // `toward` has length 1. A neighbor weighs more if it's nearer, and if it shares a longer side.
 // With that weight a ripple travels at the same speed in every pattern.
@@ -46,7 +50,7 @@ pub fn Layout.nearest_pin(self, place: Vector) -> Int {
 fn inlay(edit rng: Rng) -> List<Patch> {
   var patches = List<Patch>()
   for i in 0..patch_count {
-    axis = Vector.toward(pi * (rng.float() - 0.5))
+    axis = Vector.toward(widest_slant * (2.0 * rng.float() - 1.0))
     strength = weakest_grain + (1.0 - weakest_grain) * F64(i + 1) / F64(patch_count)
     patches.push(Patch { middle: random_place(edit rng), grain: Grain { axis, strength } })
   }

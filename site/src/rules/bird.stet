@@ -1,0 +1,47 @@
+// A bird is a compass needle. It has no position of its own, so all that it can do is turn.
+import math { tau }
+import ./vector { Vector }
+
+// Time moves in steps of this many seconds, whatever the screen's frame rate.
+pub const step_seconds = 1.0 / 120.0
+
+// The spin that a sideways field of strength 1 adds in one step.
+const responsiveness = 150.0 * step_seconds
+
+// The share of its spin that a bird keeps from one step to the next. The pin rubs off the rest.
+const spin_kept = 0.978
+
+// `heading` is in radians clockwise from north, and `spin` in radians a second.
+pub data Bird { heading: F64, spin: F64 = 0.0 }
+
+pub fn Bird.facing(self) -> Vector { Vector.toward(@heading) }
+
+// The bird after one more step in this field.
+pub fn Bird.turned_by(self, field: Vector) -> Bird {
+  spin = spin_after(@spin, @facing().cross(field))
+  Bird { heading: (@heading + spin * step_seconds).floor_mod(tau), spin }
+}
+
+// `pull` is the part of the field that points to the bird's right.
+fn spin_after(spin: F64, pull: F64) -> F64 {
+  // A bird that's still starts to spin toward the side that the field is on, and never away.
+  claim if spin == 0.0 and 1e-9 <= pull <= 1e9 { result > 0.0 }
+  claim if spin == 0.0 and -1e9 <= pull <= -1e-9 { result < 0.0 }
+  claim if spin == 0.0 and pull == 0.0 { result == 0.0 }
+
+  spin * spin_kept + pull * responsiveness
+}
+
+test "a bird overshoots the field, and then settles along it" {
+  var bird = Bird { heading: each(0.1, 3.0, 5.0) }
+  east = Vector { x: 1.0 }
+  var reversals = 0
+  for _ in 0..1200 {
+    next = bird.turned_by(east)
+    if next.spin * bird.spin < 0.0 { reversals += 1 }
+    bird = next
+  }
+
+  expect reversals > 3
+  expect bird.heading.to_degrees().is_near(90.0, 0.1)
+}

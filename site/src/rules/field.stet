@@ -1,0 +1,54 @@
+// The magnetic field at a pin, which comes from four places.
+import ./bird { Bird }
+import ./layout { Pin }
+import ./magnet { Magnet }
+import ./vector { Vector }
+
+const neighbor_strength = 0.3
+const iron_strength = 3.2
+
+// All that a person can change about the field.
+pub data Forces {
+  // This runs from -1, where the planet's field points south, to 1 where it points north.
+  planet: F64 = 0.0,
+  magnet: Magnet = Magnet {},
+  // This runs from 0, where birds line up beak to tail as real needles do, to 1 where they also
+  // copy the birds at their sides.
+  conformity: F64 = 0.7,
+  // This runs from 0 to 1, and is how hard the iron holds a bird along its grain.
+  stubbornness: F64 = 0.5,
+}
+
+pub data Field { planet: Vector, magnet: Vector, neighbors: Vector, iron: Vector }
+
+pub fn Field.combined(self) -> Vector { @planet + @magnet + @neighbors + @iron }
+
+// The field at `pin`, on which `bird` stands. The pin's links are positions in `birds`.
+pub fn Field.at(pin: Pin, bird: Bird, birds: [Bird], forces: Forces) -> Field {
+  Field {
+    planet: Vector { y: -forces.planet },
+    magnet: forces.magnet.field_at(pin.place),
+    neighbors: from_neighbors(pin, birds, forces.conformity),
+    iron: from_iron(pin, bird, forces.stubbornness),
+  }
+}
+
+// A real needle's field runs with it ahead and behind, and against it, half as strongly, at its
+// sides. Conformity turns that sideways part around.
+fn from_neighbors(pin: Pin, birds: [Bird], conformity: F64) -> Vector {
+  sideways_share = 1.5 * conformity - 0.5
+  var field = Vector {}
+  for link in pin.links {
+    facing = birds[link.neighbor].facing()
+    lengthways = link.toward * facing.dot(link.toward)
+    field += (lengthways + (facing - lengthways) * sideways_share) * link.weight
+  }
+
+  field * neighbor_strength
+}
+
+// A bird magnetizes the iron under it along the grain, so the iron holds it either way round.
+fn from_iron(pin: Pin, bird: Bird, stubbornness: F64) -> Vector {
+  grain = pin.grain
+  grain.axis * (bird.facing().dot(grain.axis) * grain.strength * stubbornness * iron_strength)
+}

@@ -1,0 +1,52 @@
+// The birds on their pins, and how they move together.
+import math { tau }
+import random
+import ./bird { Bird }
+import ./field { Field, Forces }
+import ./layout { Layout }
+
+const shake_spin = 22.0
+
+// Bird number n stands on pin number n.
+pub type Tabletop { pub readonly layout: Layout, pub readonly birds: List<Bird> }
+  claim @birds.size == @layout.pins.size
+
+// The birds start out facing every which way.
+pub fn Tabletop.new(take layout: Layout, seed: Int) -> Tabletop {
+  claim identical(result.layout, layout)
+
+  var rng = random.new(seed)
+  birds = List.filled_by(layout.pins.size, _ => Bird { heading: tau * rng.float() })
+  Tabletop { layout, birds }
+}
+
+pub fn Tabletop.field_at(self, pin: Int, forces: Forces) -> Field {
+  Field.at(@layout.pins[pin], @birds[pin], @birds, forces)
+}
+
+pub fn Tabletop.step(edit self, forces: Forces) {
+  // No bird leaves its pin, and no pin moves.
+  claim identical(@layout, old @layout) and @birds.size == old @birds.size
+
+  // Each bird turns by the combined field at its own pin, as that was before any of them moved.
+  claim every pin, bird in old @birds {
+    identical(@birds[pin], bird.turned_by((old self).field_at(pin, forces).combined()))
+  }
+
+  @birds =
+    List.filled_by(@birds.size, pin => @birds[pin].turned_by(@field_at(pin, forces).combined()))
+}
+
+// A knock on the table sets every bird spinning, and leaves the turning to `step`.
+pub fn Tabletop.shake(edit self, seed: Int) {
+  claim identical(@layout, old @layout)
+  claim every pin, bird in old @birds { identical(@birds[pin].heading, bird.heading) }
+
+  var rng = random.new(seed)
+  @birds = @birds.map(bird => Bird { ..bird, spin: shake_spin * rng.normal() })
+}
+
+// This is 1 if every bird faces north, -1 if they all face south, and 0 if they cancel out.
+pub fn Tabletop.northward(self) -> F64 { @birds.sum(bird => bird.heading.cos()) / F64(@birds.size) }
+
+pub fn Tabletop.fastest_spin(self) -> F64 { @birds.map(bird => bird.spin.abs()).max() else 0.0 }

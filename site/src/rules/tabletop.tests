@@ -1,0 +1,66 @@
+import math { pi }
+import ./bird { step_seconds }
+import ./magnet { Kind, Magnet }
+import ./pattern { Pattern }
+import ./vector { Vector }
+
+fn Tabletop.run(edit self, forces: Forces, seconds: F64) {
+  for _ in 0..(seconds / step_seconds).to_int_clamped() { @step(forces) }
+}
+
+fn settled(pattern: Pattern, forces: Forces) -> Tabletop {
+  var top = Tabletop(Layout(pattern, 1), 1)
+  top.run(forces, 12.0)
+  top
+}
+
+test "left alone, the birds come to rest along the fields at their pins" {
+  forces = Forces { conformity: each(0.0, 0.7) }
+  top = settled(each(Pattern.all), forces)
+  expect top.fastest_spin() < 0.1
+  for pin, bird in top.birds {
+    field = top.field_at(pin, forces).combined()
+    expect bird.facing().dot(field) > 0.99 * field.length()
+  }
+}
+
+test "the planet at its strongest turns the table its way" {
+  planet = each(1.0, -1.0)
+  expect settled(each(Pattern.all), Forces { planet }).northward() * planet > 0.8
+}
+
+test "a bird that's knocked sends a ripple outward, which takes time to arrive" {
+  forces = Forces { planet: 0.2, conformity: 1.0, stubbornness: 0.0 }
+  var top = settled(:squares, forces)
+  far = top.layout.nearest_pin(Vector { x: 220.0, y: 20.0 })
+  top.birds[top.layout.nearest_pin(Vector { x: 20.0, y: 20.0 })].spin = 20.0
+
+  var spins = List<F64>()
+  for _ in 0..150 {
+    top.step(forces)
+    spins.push(top.birds[far].spin.abs())
+  }
+
+  expect spins[..24].all(spin => spin < 0.01)
+  expect spins.any(spin => spin > 0.2)
+}
+
+test "the strongest forces and a shaking can't make the birds spin out of control" {
+  var top = Tabletop(Layout(each(Pattern.all), 2), 2)
+  magnet = Magnet {
+    kind: each(Kind.lure, Kind.comb),
+    place: top.layout.pins[99].place,
+    strength: 1.0,
+  }
+
+  top.shake(3)
+  expect top.fastest_spin() > 20.0
+  top.run(Forces { planet: 1.0, magnet, conformity: 1.0, stubbornness: 1.0 }, 8.0)
+  expect top.fastest_spin() < 1.0
+}
+
+test "northward is the average of how far north each bird faces" {
+  layout = Layout { pins: Layout(:squares, 1).pins[..4] }
+  birds = [0.0, 0.0, pi / 2.0, pi].map(heading => Bird { heading })
+  expect Tabletop { layout, birds }.northward().is_near(0.25, 1e-9)
+}
