@@ -11,10 +11,13 @@ const responsiveness = 150.0 * step_seconds
 // The share of its spin that a bird keeps from one step to the next. The pin rubs off the rest.
 const spin_kept = 0.978
 
+const flapping_spin = 5.0
+
 // `heading` is in radians clockwise from north, and `spin` in radians a second.
 pub data Bird { heading: F64, spin: F64 = 0.0 }
 
 pub fn Bird.facing(self) -> Vector { Vector.toward(@heading) }
+pub fn Bird.is_flapping(self) -> Bool { @spin.abs() > flapping_spin }
 
 // The bird after one more step in this field.
 pub fn Bird.turned_by(self, field: Vector) -> Bird {
@@ -34,7 +37,7 @@ fn spin_after(spin: F64, pull: F64) -> F64 {
 
 test "a bird overshoots the field, and then settles along it" {
   var bird = Bird { heading: each(0.1, 3.0, 5.0) }
-  east = Vector { x: 1.0 }
+  east = Vector { y: 1.0 }
   var reversals = 0
   for _ in 0..1200 {
     next = bird.turned_by(east)

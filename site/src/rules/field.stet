@@ -26,7 +26,7 @@ pub fn Field.combined(self) -> Vector { @planet + @magnet + @neighbors + @iron }
 // The field at `pin`, on which `bird` stands. The pin's links are positions in `birds`.
 pub fn Field.at(pin: Pin, bird: Bird, birds: [Bird], forces: Forces) -> Field {
   Field {
-    planet: Vector { y: -forces.planet },
+    planet: Vector { x: forces.planet },
     magnet: forces.magnet.field_at(pin.place),
     neighbors: from_neighbors(pin, birds, forces.conformity),
     iron: from_iron(pin, bird, forces.stubbornness),

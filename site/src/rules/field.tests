@@ -8,13 +8,15 @@ const south = Bird { heading: pi }
 
 // Its one neighbor is bird 0, to the east, and its grain runs north and south.
 const pin = Pin {
-  place: Vector { x: 42.0 },
+  place: Vector { y: 42.0 },
   cell: Cell { sides: [] },
-  links: [Link { neighbor: 0, toward: Vector { x: 1.0 }, weight: 2.0 }],
-  grain: Grain { axis: Vector { y: -1.0 }, strength: 0.5 },
+  links: [Link { neighbor: 0, toward: Vector { y: 1.0 }, weight: 2.0 }],
+  grain: Grain { axis: Vector { x: 1.0 }, strength: 0.5 },
 }
 
-fn is_about(field: Vector, x: F64, y: F64) -> Bool { field.distance_to(Vector { x, y }) < 0.001 }
+fn is_about(field: Vector, eastward: F64, southward: F64) -> Bool {
+  field.distance_to(Vector { x: -southward, y: eastward }) < 0.001
+}
 
 test "a neighbor that's in line pulls a bird into line" {
   forces = Forces { conformity: each(0.0, 1.0) }

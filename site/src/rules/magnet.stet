@@ -34,9 +34,8 @@ pub fn Magnet.field_at(self, place: Vector) -> Vector {
   shape * (@strength * power / (distance * distance))
 }
 
-test "each kind of magnet points a bird to the east of it its own way" {
-  (kind, degrees) =
-    each((Kind.lure, -90.0), (Kind.shoo, 90.0), (Kind.whirl, 180.0), (Kind.comb, 90.0))
+test "each kind of magnet points a bird to the north of it its own way" {
+  (kind, degrees) = each((Kind.lure, 180.0), (Kind.shoo, 0.0), (Kind.whirl, 90.0), (Kind.comb, 0.0))
   magnet = Magnet { kind, place: Vector { x: 10.0, y: 20.0 }, strength: 1.0 }
   field = magnet.field_at(Vector { x: 90.0, y: 20.0 })
   expect field.length() > 1.0

@@ -1,6 +1,7 @@
 // The birds on their pins, and how they move together.
 import math { tau }
 import random
+import ./bearing { Bearing, from_radians }
 import ./bird { Bird }
 import ./field { Field, Forces }
 import ./layout { Layout }
@@ -45,6 +46,8 @@ pub fn Tabletop.shake(edit self, seed: Int) {
   var rng = random.new(seed)
   @birds = @birds.map(bird => Bird { ..bird, spin: shake_spin * rng.normal() })
 }
+
+pub fn Tabletop.bearings(self) -> List<Bearing> { @birds.map(bird => from_radians(bird.heading)) }
 
 // This is 1 if every bird faces north, -1 if they all face south, and 0 if they cancel out.
 pub fn Tabletop.northward(self) -> F64 { @birds.sum(bird => bird.heading.cos()) / F64(@birds.size) }
