@@ -31,3 +31,43 @@ body {
 .title h1 { margin: 0; color: var(--brass); font-size: 1.9rem; line-height: 1.1 }
 .title h1 small { display: block; color: inherit; font-size: 1.1rem; font-style: italic; font-weight: 400 }
 .title p { margin: 0.5rem 0 0; color: var(--muted-foreground) }
+
+.side { display: flex; flex-direction: column; gap: 1rem; min-width: 0 }
+.left { grid-area: left }
+.right { grid-area: right }
+
+.side section {
+  display: grid;
+  gap: 0.5rem;
+  padding-top: 0.75rem;
+  border-top: 1px solid rgb(226 194 124 / 0.22);
+}
+
+.side h2 {
+  margin: 0;
+  color: var(--brass);
+  font: 600 0.78rem var(--font-sans);
+  letter-spacing: 0.12em;
+  text-transform: uppercase;
+}
+
+.hint { margin: 0; color: var(--muted-foreground); font-size: 0.9rem; line-height: 1.35 }
+
+/* A row of buttons with a picture over each label, of which one is chosen. */
+.choices { display: grid; grid-auto-flow: column; grid-auto-columns: 1fr; gap: 0.3rem }
+
+.choices button {
+  flex-direction: column;
+  gap: 0.15rem;
+  min-width: 0;
+  height: auto;
+  padding: 0.4rem 0;
+  border: 1px solid transparent;
+  background: rgb(255 255 255 / 0.05);
+  box-shadow: none;
+  font-size: 0.8rem;
+}
+
+.choices button:hover { background: rgb(255 255 255 / 0.1) }
+.choices button[aria-pressed="true"] { border-color: var(--brass); background: rgb(226 194 124 / 0.14); color: var(--brass) }
+.choices svg { width: 2.4rem; height: 2.4rem }

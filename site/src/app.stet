@@ -1,11 +1,15 @@
+import ./views/magnets { MagnetPicker }
 import ./views/stage { Stage }
 
 view Page() {
   <main class="room dark">
     <header class="title">
       <h1><small>"A Table of "</small>"Compass Pigeons"</h1>
-      <p>"Every bird is a compass needle on a pin, and tugs on the birds around it."</p>
+      <p>"Every bird is a compass needle that tugs on its neighbors. Drag a magnet across them."</p>
     </header>
     <div class="table"><Stage/></div>
+    <div class="side left">
+      <MagnetPicker/>
+    </div>
   </main>
 }

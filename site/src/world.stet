@@ -1,8 +1,11 @@
 // The state of the table, and the loop that moves it.
+import ./input
 import ./rules/bird { step_seconds }
 import ./rules/field { Forces }
 import ./rules/flocks { Flocks }
+import ./rules/hand { follow }
 import ./rules/layout { Layout }
+import ./rules/magnet { Kind }
 import ./rules/tabletop { Tabletop }
 
 // This table's patches make a good first loop, so everyone starts with it.
@@ -11,14 +14,29 @@ const first_seed = 3
 // A hidden tab gets no frames, so a longer gap than this counts as this.
 const longest_frame_seconds = 0.1
 
+// The loop stops once no bird has turned faster than this for a while, and starts again at a touch.
+const resting_spin = 0.005
+const steps_until_rest = 240
+
 pub var top = Tabletop(Layout(:triangles, first_seed), first_seed)
 pub var forces = Forces {}
+var calm_steps = 0
 
 live neighbors = @top.layout.neighbors()
 pub live bearings = @top.bearings()
 pub live flocks = Flocks.of(@bearings, @neighbors)
 
+pub fn choose_magnet(kind: Kind) { @forces.magnet.kind = kind }
+
+task wake {
+  restart on @forces, input.hand
+
+  @calm_steps = 0
+}
+
 task animate {
+  run while @calm_steps < steps_until_rest
+
   var last_frame = await Window.next_frame()
   var seconds_due = 0.0
   loop {
@@ -27,7 +45,13 @@ task animate {
     last_frame = now
     while seconds_due >= step_seconds {
       seconds_due -= step_seconds
-      @top.step(@forces)
+      step()
     }
   }
+}
+
+fn step() {
+  follow(edit @forces.magnet, input.hand)
+  @top.step(@forces)
+  @calm_steps = if @top.fastest_spin() < resting_spin { @calm_steps + 1 } else { 0 }
 }

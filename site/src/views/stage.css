@@ -3,6 +3,10 @@
   aspect-ratio: 1;
   border-radius: 50%;
   background: #f3ecdc;
+  cursor: crosshair;
+  touch-action: none;
+  user-select: none;
+  -webkit-user-select: none;
   box-shadow: 0 1.5rem 4rem rgb(0 0 0 / 0.55);
 }
 

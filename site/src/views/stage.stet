@@ -1,5 +1,8 @@
 // The table and everything on it.
+import ../input
+import ../rules/vector { Vector }
 import ../world
+import ./magnets { HeldMagnet }
 import ./pigeon { Pigeon, Pose }
 import ./rim { Rim, outer_radius }
 import ./surface { Grain, Territories }
@@ -7,16 +10,30 @@ import ./surface { Grain, Territories }
 const view_box = "{-outer_radius} {-outer_radius} {2.0 * outer_radius} {2.0 * outer_radius}"
 
 pub view Stage() {
-  <div class="stage" role="img" aria-label="The table">
-    <svg viewBox={view_box}>
+  <div
+    class="stage"
+    role="application"
+    aria-label="The table"
+    aria-description="The arrow keys move the magnet, and Space presses it down or lifts it."
+    tabindex="0"
+    on.pointerdown={if event.button == 0 { input.press(event.id, place_of(event)) }}
+    on.pointermove={input.move(event.id, place_of(event), not event.touch)}
+    on.pointerup={input.release(event.id, can_hover(event))}
+    on.pointercancel={input.release(event.id, false)}
+    on.pointerleave={input.leave()}
+    on.blur={input.leave()}
+    on.keydown={handle_key(event)}
+  >
+    <svg viewBox={view_box} aria-hidden="true">
       <Territories layout={world.top.layout} flocks={world.flocks} bearings={world.bearings}/>
     </svg>
-    <svg viewBox={view_box}>
+    <svg viewBox={view_box} aria-hidden="true">
       <Grain layout={world.top.layout} stubbornness={world.forces.stubbornness}/>
       <Rim/>
     </svg>
-    <svg viewBox={view_box}>
+    <svg viewBox={view_box} aria-hidden="true">
       <Birds/>
+      <HeldMagnet magnet={world.forces.magnet}/>
     </svg>
   </div>
 }
@@ -26,4 +43,29 @@ view Birds() {
   live poses = world.top.birds.map(Pose.of)
 
   for i, pose in @poses key i { <Pigeon number={i} place={@places[i]} pose={pose}/> }
+}
+
+// The event gives pixels on the screen, and the table may be drawn at any size.
+fn place_of(event: PointerEvent) -> Vector {
+  from_middle = Vector { x: event.x - event.width / 2.0, y: event.y - event.height / 2.0 }
+  from_middle * (2.0 * outer_radius / max(event.width, 1.0))
+}
+
+fn can_hover(event: PointerEvent) -> Bool {
+  not event.touch and place_of(event).length() <= outer_radius
+}
+
+fn handle_key(event: KeyEvent) {
+  if event.alt or event.ctrl or event.meta { return }
+  match event.key {
+    "ArrowLeft" => input.nudge(Vector { x: -1.0 })
+    "ArrowRight" => input.nudge(Vector { x: 1.0 })
+    "ArrowUp" => input.nudge(Vector { y: -1.0 })
+    "ArrowDown" => input.nudge(Vector { y: 1.0 })
+    " " => if not event.repeat { input.toggle_press() }
+    "Escape" => input.put_away()
+    else => return
+  }
+
+  event.prevent_default()
 }

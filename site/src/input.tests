@@ -1,0 +1,115 @@
+import test_tabs { css, wait }
+import ./reading { birds, is_magnet_pressed, magnet_place, open_table, pixel, point_at, stage }
+
+with test_tabs
+
+fn is_near(place: Vector?, x: F64, y: F64) -> Bool {
+  (place else return false).distance_to(Vector { x, y }) < 3.0
+}
+
+test "the birds beside a magnet turn as its description says, and stay on their pins" {
+  (name, turn) = each(("Lure", 180.0), ("Shoo", 0.0), ("Whirl", 90.0))
+  tab = open_table()
+  places = birds(tab).map(bird => bird.place)
+  tab.click(name)
+  for _ in 0..3 { tab.press_in(stage, "up") }
+  tab.press("space")
+  wait(4s)
+
+  after = birds(tab)
+  expect after.map(bird => bird.place) == places
+  magnet = Vector { y: -60.0 }
+  near = after.filter(bird => 25.0 < bird.place.distance_to(magnet) < 60.0)
+  expect near.size >= 4
+  for bird in near {
+    expected = Vector.toward((bird.place - magnet).angle() + turn.to_radians())
+    expect bird.facing().dot(expected) > 0.9
+  }
+}
+
+test "the arrow keys move the magnet as far as the rim, Space presses it, and Escape puts it away" {
+  tab = open_table()
+  expect magnet_place(tab) is none
+  tab.press_in(stage, "right")
+  tab.press("down")
+  tab.press("down")
+  wait(1s)
+  expect is_near(magnet_place(tab), 20.0, 40.0) and not is_magnet_pressed(tab)
+
+  tab.press("space")
+  tab.press("up")
+  tab.press("up")
+  for _ in 0..30 { tab.press("left") }
+  wait(1s)
+  expect is_near(magnet_place(tab), -410.0, 0.0) and is_magnet_pressed(tab)
+
+  tab.press("escape")
+  wait(1s)
+  expect magnet_place(tab) is none
+}
+
+test "the magnet is put away when the focus leaves the table" {
+  tab = open_table()
+  tab.press_in(stage, "space")
+  wait(1s)
+  expect is_magnet_pressed(tab)
+  tab.press("tab")
+  wait(1s)
+  expect magnet_place(tab) is none
+}
+
+test "a mouse holds the magnet high, presses it down, and takes it away" {
+  tab = open_table()
+  point_at(tab, -200.0, 100.0)
+  wait(600ms)
+  expect is_near(magnet_place(tab), -200.0, 100.0) and not is_magnet_pressed(tab)
+
+  tab.pointer_down()
+  point_at(tab, 150.0, -50.0)
+  wait(600ms)
+  expect is_near(magnet_place(tab), 150.0, -50.0) and is_magnet_pressed(tab)
+
+  tab.pointer_up()
+  wait(600ms)
+  expect is_near(magnet_place(tab), 150.0, -50.0) and not is_magnet_pressed(tab)
+
+  tab.hover(css("h1"))
+  wait(600ms)
+  expect magnet_place(tab) is none
+}
+
+test "a drag that ends off the table puts the magnet away" {
+  tab = open_table()
+  point_at(tab, 0.0, 0.0)
+  tab.pointer_down()
+  point_at(tab, -500.0, 0.0)
+  wait(600ms)
+  expect is_magnet_pressed(tab)
+  tab.pointer_up()
+  wait(600ms)
+  expect magnet_place(tab) is none
+}
+
+test "a second finger doesn't steal the magnet, and an interrupted touch lets go of it" {
+  tab = open_table()
+  (first, second) = (pixel(tab, -100.0, 0.0), pixel(tab, 200.0, 0.0))
+  tab.finger_down(stage, first.x, first.y)
+  tab.finger_down(stage, second.x, second.y, finger: 2)
+  tab.finger_move(stage, second.x, second.y + 30.0, finger: 2)
+  tab.finger_up(finger: 2)
+  wait(600ms)
+  expect is_near(magnet_place(tab), -100.0, 0.0) and is_magnet_pressed(tab)
+
+  tab.cancel_touch()
+  wait(600ms)
+  expect magnet_place(tab) is none
+}
+
+test "a table that has come to rest wakes up for the magnet" {
+  tab = open_table()
+  wait(20s)
+  before = birds(tab)
+  tab.press_in(stage, "space")
+  wait(1s)
+  expect birds(tab) != before
+}

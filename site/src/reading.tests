@@ -1,0 +1,63 @@
+// Helpers for the page tests, which read the table back from its drawing.
+import test_tabs { BrowserTab, css, open_tab, wait }
+import ./rules/vector { Vector }
+
+pub const stage = "The table"
+
+// The drawing is this many units across, from rim to rim.
+const stage_units = 912.0
+
+pub data DrawnBird { place: Vector, degrees: F64 }
+
+// Opens the page and lets it settle. Few frames are drawn, to keep the tests quick.
+pub fn open_table() -> BrowserTab {
+  tab = open_tab("/")
+  tab.set_frame_rate(10)
+  wait(5s)
+  tab
+}
+
+// The numbers in an attribute, such as a transform or a path.
+pub fn numbers_in(text: Str) -> List<F64> {
+  var spaced = ""
+  for c in text.bytes {
+    spaced.push(if c.is_digit() or c is '.' | '-' { c } else { ' ' })
+  }
+
+  spaced.words().list().filter_map(word => word.to_float())
+}
+
+pub fn numbers_of(tab: BrowserTab, selector: Str, attribute: Str) -> List<F64> {
+  numbers_in(tab.attribute(css(selector), attribute) else panic("{selector} has no {attribute}"))
+}
+
+pub fn birds(tab: BrowserTab) -> List<DrawnBird> {
+  var found = List<DrawnBird>()
+  for i in 0..tab.count(css(".stage .pigeon")) {
+    numbers = numbers_of(tab, ".stage .pigeon:nth-child({i + 1})", "transform")
+    found.push(DrawnBird { place: Vector { x: numbers[0], y: numbers[1] }, degrees: numbers[2] })
+  }
+
+  found
+}
+
+pub fn DrawnBird.facing(self) -> Vector { Vector.toward(@degrees.to_radians()) }
+
+pub fn magnet_place(tab: BrowserTab) -> Vector? {
+  if tab.count(css(".magnet")) == 0 { return none }
+  numbers = numbers_of(tab, ".magnet", "transform")
+  Vector { x: numbers[0], y: numbers[1] }
+}
+
+pub fn is_magnet_pressed(tab: BrowserTab) -> Bool { tab.count(css(".force[opacity='1']")) == 1 }
+
+// Where a place on the table is, in pixels from the corner of its drawing.
+pub fn pixel(tab: BrowserTab, x: F64, y: F64) -> Vector {
+  width = tab.bounding_box(stage).width
+  Vector { x: x / stage_units + 0.5, y: y / stage_units + 0.5 } * width
+}
+
+pub fn point_at(tab: BrowserTab, x: F64, y: F64) {
+  at = pixel(tab, x, y)
+  tab.point_at(stage, at.x, at.y)
+}

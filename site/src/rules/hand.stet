@@ -1,0 +1,58 @@
+// Where a person is holding the magnet, and how the magnet follows them.
+import ./magnet { Magnet }
+import ./vector { Vector }
+
+// The share of the way to the hand that the magnet moves in one step. Because it glides, a quick
+// flick still passes over the birds between two of the pointer's positions.
+const glide = 0.25
+
+// A magnet that's held high only ruffles the birds, so crossing the table doesn't spoil a pattern.
+pub table Hold | strength: F64 {
+  away         | 0.0
+  high         | 0.14
+  pressed      | 1.0
+}
+
+pub data Hand { place: Vector = Vector {}, hold: Hold = :away }
+
+pub fn follow(edit magnet: Magnet, hand: Hand) {
+  // A magnet that's been put away comes down at the hand, and doesn't sweep across to it.
+  if magnet.strength == 0.0 { magnet.place = hand.place }
+
+  motion = (hand.place - magnet.place) * glide
+  if motion.length() < 0.01 {
+    magnet.place = hand.place
+  } else {
+    magnet.place += motion
+
+    // Like a caster, a comb swings round to point the way that it's going.
+    swing = magnet.along.cross(motion).atan2(magnet.along.dot(motion))
+    magnet.along = Vector.toward(magnet.along.angle() + swing * min(motion.length() / 20.0, 0.5))
+  }
+
+  change = (hand.hold.strength - magnet.strength) * glide / 2.0
+  magnet.strength = if change.abs() < 0.001 { hand.hold.strength } else { magnet.strength + change }
+}
+
+test "the magnet ends up exactly where the hand is, and as strong as it's held" {
+  hand = Hand { place: Vector { x: -300.0, y: 40.0 }, hold: each(Hold.all) }
+  var magnet = Magnet { strength: 0.5 }
+  for _ in 0..60 { follow(edit magnet, hand) }
+  expect magnet.place == hand.place and magnet.strength == hand.hold.strength
+}
+
+test "a magnet that was put away doesn't drag across the table" {
+  var magnet = Magnet {}
+  follow(edit magnet, Hand { place: Vector { x: 300.0 }, hold: :pressed })
+  expect magnet.place == Vector { x: 300.0 } and 0.0 < magnet.strength < 0.5
+}
+
+test "a comb turns to point the way that it's dragged, even straight backward" {
+  way = each(Vector { x: -1.0 }, Vector { y: 1.0 }, Vector { y: -1.0 })
+  var magnet = Magnet { kind: :comb, strength: 1.0 }
+  for i in 0..60 {
+    follow(edit magnet, Hand { place: way * F64(2 * i), hold: :pressed })
+  }
+
+  expect magnet.along.distance_to(way) < 0.05
+}

@@ -1,0 +1,16 @@
+.shadow { fill: rgb(10 14 24 / 0.3) }
+.steel { fill: #e8ebf0; stroke: #2b3147; stroke-width: 1.5 }
+.north { fill: #d3303a }
+.south { fill: #2563c9 }
+.copper { fill: #b4601f }
+.glint, .arrow, .force { fill: none; stroke-linecap: round; stroke-linejoin: round }
+.glint { stroke: rgb(255 255 255 / 0.5); stroke-width: 3 }
+.arrow { stroke: #fff; stroke-width: 4 }
+.force { stroke: rgb(30 36 60 / 0.6); stroke-width: 2.5; stroke-dasharray: 1 8 }
+
+text {
+  fill: #fff;
+  font: 700 26px var(--font-heading);
+  text-anchor: middle;
+  dominant-baseline: central;
+}
