@@ -54,9 +54,10 @@ body {
 .hint { margin: 0; color: var(--muted-foreground); font-size: 0.9rem; line-height: 1.35 }
 
 /* A row of buttons with a picture over each label, of which one is chosen. */
-.choices { display: grid; grid-auto-flow: column; grid-auto-columns: 1fr; gap: 0.3rem }
+.choices { display: flex; gap: 0.25rem }
 
 .choices button {
+  flex: 1 1 auto;
   flex-direction: column;
   gap: 0.15rem;
   min-width: 0;
@@ -65,9 +66,12 @@ body {
   border: 1px solid transparent;
   background: rgb(255 255 255 / 0.05);
   box-shadow: none;
-  font-size: 0.8rem;
+  font-size: 0.78rem;
 }
 
 .choices button:hover { background: rgb(255 255 255 / 0.1) }
 .choices button[aria-pressed="true"] { border-color: var(--brass); background: rgb(226 194 124 / 0.14); color: var(--brass) }
 .choices svg { width: 2.4rem; height: 2.4rem }
+
+.buttons { display: flex; gap: 0.3rem }
+.buttons button { flex: 1 1 auto }

@@ -1,4 +1,5 @@
 import ./views/magnets { MagnetPicker }
+import ./views/settings { PinPicker, Temper }
 import ./views/stage { Stage }
 
 view Page() {
@@ -10,6 +11,8 @@ view Page() {
     <div class="table"><Stage/></div>
     <div class="side left">
       <MagnetPicker/>
+      <PinPicker/>
+      <Temper/>
     </div>
   </main>
 }

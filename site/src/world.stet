@@ -6,10 +6,12 @@ import ./rules/flocks { Flocks }
 import ./rules/hand { follow }
 import ./rules/layout { Layout }
 import ./rules/magnet { Kind }
+import ./rules/pattern { Pattern }
 import ./rules/tabletop { Tabletop }
 
 // This table's patches make a good first loop, so everyone starts with it.
 const first_seed = 3
+const first_pattern = Pattern.triangles
 
 // A hidden tab gets no frames, so a longer gap than this counts as this.
 const longest_frame_seconds = 0.1
@@ -18,7 +20,9 @@ const longest_frame_seconds = 0.1
 const resting_spin = 0.005
 const steps_until_rest = 240
 
-pub var top = Tabletop(Layout(:triangles, first_seed), first_seed)
+var seed = first_seed
+pub var pattern = first_pattern
+pub var top = Tabletop(Layout(first_pattern, first_seed), first_seed)
 pub var forces = Forces {}
 var calm_steps = 0
 
@@ -27,6 +31,32 @@ pub live bearings = @top.bearings()
 pub live flocks = Flocks.of(@bearings, @neighbors)
 
 pub fn choose_magnet(kind: Kind) { @forces.magnet.kind = kind }
+pub fn set_conformity(share: F64) { @forces.conformity = share }
+pub fn set_stubbornness(share: F64) { @forces.stubbornness = share }
+
+pub fn arrange(chosen: Pattern) {
+  if chosen == @pattern { return }
+  @pattern = chosen
+  lay_table()
+}
+
+pub fn lay_new_table() {
+  @seed = random_seed()
+  lay_table()
+}
+
+// No bird moves to another pin. The old ones go with their pins, and new ones come.
+fn lay_table() {
+  @top = Tabletop(Layout(@pattern, @seed), @seed)
+  @calm_steps = 0
+}
+
+pub fn shake() {
+  @top.shake(random_seed())
+  @calm_steps = 0
+}
+
+fn random_seed() -> Int { Random.below(1_000_000_000) }
 
 task wake {
   restart on @forces, input.hand

@@ -9,7 +9,7 @@ const glide = 0.25
 // A magnet that's held high only ruffles the birds, so crossing the table doesn't spoil a pattern.
 pub table Hold | strength: F64 {
   away         | 0.0
-  high         | 0.14
+  high         | 0.1
   pressed      | 1.0
 }
 

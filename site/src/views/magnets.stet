@@ -43,7 +43,7 @@ pub view HeldMagnet(magnet: Magnet) {
     <g
       class="magnet {magnet.kind.name}"
       transform="translate({point(magnet.place)}) rotate({@degrees.round()}) scale({@scale.round_to(2)})"
-      opacity={min(magnet.strength * 6.0, 1.0).round_to(2)}
+      opacity={min(magnet.strength * 8.0, 1.0).round_to(2)}
     >
       <path class="force" d={lines_of_force(magnet.kind)} opacity={magnet.strength.round_to(2)}/>
       <Shape kind={magnet.kind}/>
