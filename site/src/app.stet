@@ -1,4 +1,5 @@
 import ./views/magnets { MagnetPicker }
+import ./views/planet { Planet }
 import ./views/settings { PinPicker, Temper }
 import ./views/stage { Stage }
 
@@ -13,6 +14,9 @@ view Page() {
       <MagnetPicker/>
       <PinPicker/>
       <Temper/>
+    </div>
+    <div class="side right">
+      <Planet/>
     </div>
   </main>
 }

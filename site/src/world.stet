@@ -7,10 +7,12 @@ import ./rules/hand { follow }
 import ./rules/layout { Layout }
 import ./rules/magnet { Kind }
 import ./rules/pattern { Pattern }
+import ./rules/reversal { Reversal }
 import ./rules/tabletop { Tabletop }
+import ./rules/trace { Reading, Trace }
 
 // This table's patches make a good first loop, so everyone starts with it.
-const first_seed = 3
+const first_seed = 1
 const first_pattern = Pattern.triangles
 
 // A hidden tab gets no frames, so a longer gap than this counts as this.
@@ -24,15 +26,29 @@ var seed = first_seed
 pub var pattern = first_pattern
 pub var top = Tabletop(Layout(first_pattern, first_seed), first_seed)
 pub var forces = Forces {}
+pub var reversal: Reversal? = none
+pub var trace = Trace()
 var calm_steps = 0
 
 live neighbors = @top.layout.neighbors()
 pub live bearings = @top.bearings()
 pub live flocks = Flocks.of(@bearings, @neighbors)
+pub live reading = Reading { planet: @forces.planet, northward: @top.northward() }
 
 pub fn choose_magnet(kind: Kind) { @forces.magnet.kind = kind }
 pub fn set_conformity(share: F64) { @forces.conformity = share }
 pub fn set_stubbornness(share: F64) { @forces.stubbornness = share }
+
+// Taking hold of the planet's slider takes over from a reversal.
+pub fn set_planet(strength: F64) {
+  @reversal = none
+  @forces.planet = strength
+}
+
+pub fn toggle_reversal() {
+  @reversal = if @reversal is none { Reversal {} } else { none }
+  @calm_steps = 0
+}
 
 pub fn arrange(chosen: Pattern) {
   if chosen == @pattern { return }
@@ -48,6 +64,9 @@ pub fn lay_new_table() {
 // No bird moves to another pin. The old ones go with their pins, and new ones come.
 fn lay_table() {
   @top = Tabletop(Layout(@pattern, @seed), @seed)
+  @reversal = none
+  @forces.planet = 0.0
+  @trace = Trace()
   @calm_steps = 0
 }
 
@@ -82,6 +101,16 @@ task animate {
 
 fn step() {
   follow(edit @forces.magnet, input.hand)
+  advance_reversal()
   @top.step(@forces)
+  @trace.record(@reading)
   @calm_steps = if @top.fastest_spin() < resting_spin { @calm_steps + 1 } else { 0 }
+}
+
+fn advance_reversal() {
+  current = @reversal else return
+  @reversal = current.advance(edit @forces.planet, @top.flapping_count())
+
+  // The loop gets a clean sheet.
+  if current.leg == :winding_up { @trace = Trace() }
 }

@@ -6,12 +6,13 @@ import ./vector { Vector }
 pub const step_seconds = 1.0 / 120.0
 
 // The spin that a sideways field of strength 1 adds in one step.
-const responsiveness = 150.0 * step_seconds
+const responsiveness = 320.0 * step_seconds
 
 // The share of its spin that a bird keeps from one step to the next. The pin rubs off the rest.
-const spin_kept = 0.978
+const spin_kept = 0.968
 
-const flapping_spin = 5.0
+// A bird that turns faster than this is flipping, and not just shivering.
+const flapping_spin = 4.0
 
 // `heading` is in radians clockwise from north, and `spin` in radians a second.
 pub data Bird { heading: F64, spin: F64 = 0.0 }

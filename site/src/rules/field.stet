@@ -14,7 +14,7 @@ pub data Forces {
   magnet: Magnet = Magnet {},
   // This runs from 0, where birds line up beak to tail as real needles do, to 1 where they also
   // copy the birds at their sides.
-  conformity: F64 = 0.7,
+  conformity: F64 = 0.9,
   // This runs from 0 to 1, and is how hard the iron holds a bird along its grain.
   stubbornness: F64 = 0.5,
 }

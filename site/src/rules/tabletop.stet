@@ -6,7 +6,7 @@ import ./bird { Bird }
 import ./field { Field, Forces }
 import ./layout { Layout }
 
-const shake_spin = 22.0
+const shake_spin = 30.0
 
 // Bird number n stands on pin number n.
 pub type Tabletop { pub readonly layout: Layout, pub readonly birds: List<Bird> }
@@ -53,3 +53,5 @@ pub fn Tabletop.bearings(self) -> List<Bearing> { @birds.map(bird => from_radian
 pub fn Tabletop.northward(self) -> F64 { @birds.sum(bird => bird.heading.cos()) / F64(@birds.size) }
 
 pub fn Tabletop.fastest_spin(self) -> F64 { @birds.map(bird => bird.spin.abs()).max() else 0.0 }
+
+pub fn Tabletop.flapping_count(self) -> Size { @birds.count(bird => bird.is_flapping()) }

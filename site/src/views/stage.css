@@ -19,3 +19,8 @@
   will-change: transform;
   pointer-events: none;
 }
+
+/* The side that the planet's field points to lights up. */
+.glow { position: absolute; inset: 0; border-radius: 50%; will-change: opacity; pointer-events: none }
+.glow.north { box-shadow: 2.2rem 0 2.4rem -1.2rem #ff7a5c }
+.glow.south { box-shadow: -2.2rem 0 2.4rem -1.2rem #35b6ff }

@@ -24,6 +24,8 @@ pub view Stage() {
     on.blur={input.leave()}
     on.keydown={handle_key(event)}
   >
+    <div class="glow north" style.opacity={max(world.forces.planet, 0.0).round_to(2)}></div>
+    <div class="glow south" style.opacity={max(-world.forces.planet, 0.0).round_to(2)}></div>
     <svg viewBox={view_box} aria-hidden="true">
       <Territories layout={world.top.layout} flocks={world.flocks} bearings={world.bearings}/>
     </svg>

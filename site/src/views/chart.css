@@ -1,0 +1,7 @@
+.chart { display: block; width: 100% }
+.paper { fill: #f3ecdc }
+.grid { stroke: #e2d8c0 }
+.axes { stroke: #bfb08c }
+.trace { fill: none; stroke: #27304a; stroke-width: 1.8; stroke-linejoin: round }
+.now { fill: #d3303a; stroke: #fff; stroke-width: 1.5 }
+text { fill: var(--muted-foreground); font-size: 11.5px; text-anchor: middle }

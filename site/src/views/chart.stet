@@ -1,0 +1,40 @@
+// The chart of how the birds answer the planet.
+import ../rules/trace { Reading, Trace }
+import ../rules/vector { Vector }
+import ./drawing { polyline }
+
+// The plot's middle is the origin, and a reading of 1 is this far from it.
+const half_width = 125.0
+const half_height = 85.0
+
+fn plot(reading: Reading) -> Vector {
+  Vector { x: reading.planet * half_width, y: -reading.northward * half_height }
+}
+
+pub view Chart(trace: Trace, now: Reading) {
+  live line = polyline(trace.readings.map(plot))
+  live dot = plot(now)
+
+  <svg
+    class="chart"
+    viewBox="-156 -98 296 216"
+    role="img"
+    aria-label="A chart of which way the birds face, against the planet's field"
+  >
+    <Axes/>
+    <path class="trace" d={@line}/>
+    <circle class="now" cx={@dot.x.round_to(1)} cy={@dot.y.round_to(1)} r="4"/>
+  </svg>
+}
+
+view Axes() {
+  <rect class="paper" x="-135" y="-95" width="270" height="190" rx="6"/>
+  <path class="grid" d="M-135-42.5H135M-135 42.5H135M-62.5-95V95M62.5-95V95"/>
+  <path class="axes" d="M-135 0H135M0-95V95"/>
+  <text x={-half_width} y="111">"S"</text>
+  <text y="111">"the planet's field"</text>
+  <text x={half_width} y="111">"N"</text>
+  <text x="-146" y={4.0 - half_height}>"N"</text>
+  <text transform="rotate(-90)" y="-142">"the way the birds face"</text>
+  <text x="-146" y={4.0 + half_height}>"S"</text>
+}

@@ -1,0 +1,39 @@
+// The planet's controls, with their chart.
+import icons { Icon }
+import ../rules/reversal { Leg }
+import ../world
+import ./chart { Chart }
+import ./settings { Slider }
+
+table caption(leg: Leg?) -> Str {
+  none               => "Reverse it slowly, and the birds draw a loop."
+  some(:winding_up)  => "First the field turns everyone north…"
+  some(:going_south) => "Now it swings south. Who will hold out?"
+  some(:going_north) => "And back north, by a different road."
+  some(:easing_off)  => "The field fades, but the birds remember."
+}
+
+pub view Planet() {
+  <section>
+    <h2>"The planet"</h2>
+    <Chart trace={world.trace} now={world.reading}/>
+    <Slider
+      label="Planet's field"
+      low="South"
+      high="North"
+      share={world.forces.planet}
+      is_signed={true}
+      on.slide={world.set_planet(value)}
+    />
+    <button class="primary" on.click={world.toggle_reversal()}>
+      if world.reversal is none {
+        <Icon name={icons.arrow_left_right}/>
+        "Reverse the planet"
+      } else {
+        <Icon name={icons.square}/>
+        "Stop reversing"
+      }
+    </button>
+    <p class="hint caption" role="status">{caption(world.reversal?.leg)}</p>
+  </section>
+}

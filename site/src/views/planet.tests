@@ -1,0 +1,90 @@
+import test_tabs { BrowserTab, css, wait }
+import ../reading { birds, numbers_of, open_table }
+import ../rules/trace { Reading }
+
+with test_tabs
+
+fn drawn_trace(tab: BrowserTab) -> List<Reading> {
+  numbers = numbers_of(tab, ".trace", "d")
+  numbers.chunks(2).map(pair => Reading { planet: pair[0] / 125.0, northward: -pair[1] / 85.0 })
+}
+
+fn is_reversing(tab: BrowserTab) -> Bool { tab.is_visible("Stop reversing") }
+
+fn wait_for_reversal(tab: BrowserTab) {
+  for _ in 0..30 {
+    wait(2s)
+    if not is_reversing(tab) { return }
+  }
+
+  panic("the reversal took over a minute")
+}
+
+test "the chart's dot shows the planet's field, and the way that the drawn birds face" {
+  tab = open_table()
+  tab.type("Planet's field", "-40")
+  wait(5s)
+  all = birds(tab)
+  northward = all.sum(bird => bird.facing().x) / F64(all.size)
+  expect northward < -0.3
+  expect numbers_of(tab, ".now", "cx") == [-50.0]
+  expect numbers_of(tab, ".now", "cy")[0].is_near(-85.0 * northward, 0.5)
+}
+
+test "reversing the planet draws a closed loop with steps in it, and leaves the birds facing north" {
+  set_time_limit(3m)
+  tab = open_table()
+  tab.click("Reverse the planet")
+  wait_for_reversal(tab)
+  expect tab.value("Planet's field") == "0"
+
+  trace = drawn_trace(tab)
+  expect trace[0].planet == 1.0 and trace[0].northward > 0.9
+  turn = trace.find_where(reading => reading.planet < -0.98) else panic("it never got south")
+  expect trace[turn].northward < -0.9
+
+  // The birds hold out: at first they still face north, though the field has turned against them.
+  (down, up) = (trace[..turn], trace[turn..])
+  expect down.filter(reading => reading.planet > -0.1).all(reading => reading.northward > 0.6)
+  expect up.any(reading => reading.planet > 0.1 and reading.northward < -0.6)
+  expect trace[trace.size - 1].northward > 0.6
+
+  // A step is a fall of a tenth of the birds while the field hardly moves, after a level stretch.
+  var steps = 0, is_falling = false
+  for reading in down {
+    soon = down.first_where(later => later.planet < reading.planet - 0.025) else break
+    fall = reading.northward - soon.northward
+    if fall > 0.15 and not is_falling { steps += 1 }
+    if fall > 0.15 { is_falling = true } else if fall < 0.06 { is_falling = false }
+  }
+
+  expect steps >= 3
+}
+
+test "a reversal stops where it is when it's told to, or when the slider is taken" {
+  tab = open_table()
+  tab.click("Reverse the planet")
+  wait(4s)
+  tab.click("Stop reversing")
+  stopped_at = tab.value("Planet's field")
+  wait(1s)
+  expect tab.value("Planet's field") == stopped_at and stopped_at != "0"
+
+  tab.click("Reverse the planet")
+  wait(300ms)
+  expect is_reversing(tab)
+  tab.type("Planet's field", "25")
+  wait(1s)
+  expect not is_reversing(tab) and tab.value("Planet's field") == "25"
+}
+
+test "new pins in the middle of a reversal stop it, and start a clean chart" {
+  tab = open_table()
+  tab.click("Reverse the planet")
+  wait(4s)
+  expect drawn_trace(tab).size > 20
+  tab.click("Squares")
+  wait(1s)
+  expect not is_reversing(tab) and tab.value("Planet's field") == "0"
+  expect drawn_trace(tab).all(reading => reading.planet == 0.0)
+}
