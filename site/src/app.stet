@@ -1,3 +1,4 @@
+import ./views/census { Census }
 import ./views/magnets { MagnetPicker }
 import ./views/planet { Planet }
 import ./views/settings { PinPicker, Temper }
@@ -17,6 +18,7 @@ view Page() {
     </div>
     <div class="side right">
       <Planet/>
+      <Census/>
     </div>
   </main>
 }

@@ -61,3 +61,9 @@ pub fn point_at(tab: BrowserTab, x: F64, y: F64) {
   at = pixel(tab, x, y)
   tab.point_at(stage, at.x, at.y)
 }
+
+// The number that the census shows with this label.
+pub fn figure(tab: BrowserTab, label: Str) -> Int {
+  at = tab.texts(css(".figures dt")).find(label) else panic("there's no figure for {label}")
+  tab.texts(css(".figures dd"))[at].to_int() else panic("{label} isn't a number")
+}

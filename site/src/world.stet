@@ -1,9 +1,10 @@
 // The state of the table, and the loop that moves it.
 import ./input
 import ./rules/bird { step_seconds }
+import ./rules/cascades { Cascades }
 import ./rules/field { Forces }
 import ./rules/flocks { Flocks }
-import ./rules/hand { follow }
+import ./rules/hand { Hold, follow }
 import ./rules/layout { Layout }
 import ./rules/magnet { Kind }
 import ./rules/pattern { Pattern }
@@ -28,6 +29,7 @@ pub var top = Tabletop(Layout(first_pattern, first_seed), first_seed)
 pub var forces = Forces {}
 pub var reversal: Reversal? = none
 pub var trace = Trace()
+pub var cascades = Cascades()
 var calm_steps = 0
 
 live neighbors = @top.layout.neighbors()
@@ -66,12 +68,18 @@ fn lay_table() {
   @top = Tabletop(Layout(@pattern, @seed), @seed)
   @reversal = none
   @forces.planet = 0.0
-  @trace = Trace()
+  clear_chart()
   @calm_steps = 0
+}
+
+fn clear_chart() {
+  @trace = Trace()
+  @cascades = Cascades()
 }
 
 pub fn shake() {
   @top.shake(random_seed())
+  @cascades.ignore_this_burst()
   @calm_steps = 0
 }
 
@@ -104,6 +112,8 @@ fn step() {
   advance_reversal()
   @top.step(@forces)
   @trace.record(@reading)
+  if @forces.magnet.strength > Hold.high.strength { @cascades.ignore_this_burst() }
+  @cascades.watch(@top, @reading)
   @calm_steps = if @top.fastest_spin() < resting_spin { @calm_steps + 1 } else { 0 }
 }
 
@@ -112,5 +122,5 @@ fn advance_reversal() {
   @reversal = current.advance(edit @forces.planet, @top.flapping_count())
 
   // The loop gets a clean sheet.
-  if current.leg == :winding_up { @trace = Trace() }
+  if current.leg == :winding_up { clear_chart() }
 }

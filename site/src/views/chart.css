@@ -5,3 +5,4 @@
 .trace { fill: none; stroke: #27304a; stroke-width: 1.8; stroke-linejoin: round }
 .now { fill: #d3303a; stroke: #fff; stroke-width: 1.5 }
 text { fill: var(--muted-foreground); font-size: 11.5px; text-anchor: middle }
+.cascade { fill: #b3202c; font-weight: 700 }

@@ -1,4 +1,5 @@
 // The chart of how the birds answer the planet.
+import ../rules/cascades { Cascade }
 import ../rules/trace { Reading, Trace }
 import ../rules/vector { Vector }
 import ./drawing { polyline }
@@ -11,7 +12,7 @@ fn plot(reading: Reading) -> Vector {
   Vector { x: reading.planet * half_width, y: -reading.northward * half_height }
 }
 
-pub view Chart(trace: Trace, now: Reading) {
+pub view Chart(trace: Trace, cascades: [Cascade], now: Reading) {
   live line = polyline(trace.readings.map(plot))
   live dot = plot(now)
 
@@ -23,8 +24,22 @@ pub view Chart(trace: Trace, now: Reading) {
   >
     <Axes/>
     <path class="trace" d={@line}/>
+    for i, cascade in cascades key i { <Label cascade={cascade}/> }
     <circle class="now" cx={@dot.x.round_to(1)} cy={@dot.y.round_to(1)} r="4"/>
   </svg>
+}
+
+// The number of birds in a cascade stands beside its step, on the inside of the loop.
+view Label(cascade: Cascade) {
+  live step = plot(cascade.middle)
+
+  <text
+    class="cascade"
+    x={(@step.x - 13.0 * @step.x.sign()).round_to(1)}
+    y={(@step.y + 4.0).round_to(1)}
+  >
+    "{cascade.birds}"
+  </text>
 }
 
 view Axes() {

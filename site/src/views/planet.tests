@@ -1,5 +1,5 @@
 import test_tabs { BrowserTab, css, wait }
-import ../reading { birds, numbers_of, open_table }
+import ../reading { birds, figure, numbers_of, open_table }
 import ../rules/trace { Reading }
 
 with test_tabs
@@ -59,6 +59,11 @@ test "reversing the planet draws a closed loop with steps in it, and leaves the 
   }
 
   expect steps >= 3
+
+  // Nearly every bird flips in some cascade on the way south, and again on the way back.
+  sizes = tab.texts(css(".cascade")).filter_map(label => label.to_int())
+  expect sizes.size >= 6 and 400 < sizes.sum() <= 2 * tab.count(css(".stage .pigeon"))
+  expect sizes.max() == figure(tab, "Biggest cascade")
 }
 
 test "a reversal stops where it is when it's told to, or when the slider is taken" {

@@ -1,0 +1,47 @@
+import ./field { Forces }
+import ./layout { Layout }
+
+data Bench { top: Tabletop, cascades: Cascades }
+
+fn Bench.run(edit self, planet: F64, steps: Int) {
+  for _ in 0..steps {
+    @top.step(Forces { planet })
+    @cascades.watch(@top, Reading { planet, northward: @top.northward() })
+  }
+}
+
+fn facing_north() -> Bench {
+  var bench = Bench { top: Tabletop(Layout(:squares, 1), 1), cascades: Cascades() }
+  bench.run(1.0, 600)
+  bench
+}
+
+test "new birds that settle down aren't a cascade" {
+  expect facing_north().cascades.recent.is_empty()
+}
+
+test "a sudden reversal is one cascade, of every bird that turned round" {
+  var bench = facing_north()
+  bench.run(-1.0, 900)
+  [cascade] = bench.cascades.recent else panic("there wasn't just one")
+  expect cascade.birds == bench.top.birds.count(bird => bird.facing().x < 0.0)
+  expect cascade.birds > 280 and bench.cascades.biggest == cascade.birds
+  expect cascade.middle.planet == -1.0 and cascade.middle.northward.abs() < 0.1
+}
+
+test "a burst that was forced partway through isn't counted" {
+  var bench = facing_north()
+  bench.run(-1.0, 90)
+  expect bench.top.flapping_count() > 0
+  bench.cascades.ignore_this_burst()
+  bench.run(-1.0, 900)
+  expect bench.cascades.biggest == 0
+}
+
+test "tiny cascades are left out, and the biggest outlasts the list of recent ones" {
+  var cascades = Cascades()
+  middle = Reading { planet: 0.0, northward: 0.0 }
+  for birds in reverse 1..=30 { cascades.remember(Cascade { birds, middle }) }
+  expect cascades.biggest == 30
+  expect cascades.recent.map(cascade => cascade.birds) == List.filled_by(16, i => 20 - i)
+}

@@ -1,0 +1,67 @@
+import test_tabs { BrowserTab, css, wait }
+import ../reading { DrawnBird, birds, figure, numbers_in, open_table, stage }
+import ../rules/vector { Vector }
+
+with test_tabs
+
+// A territory's path has a clockwise outline for each of its cells.
+fn is_inside(place: Vector, outline: Str) -> Bool {
+  corners = numbers_in(outline).chunks(2).map(pair => Vector { x: pair[0], y: pair[1] })
+  corners.size > 2 and every i, corner in corners {
+    (corners[(i + 1) % corners.size] - corner).cross(place - corner) >= 0.0
+  }
+}
+
+fn birds_on(tab: BrowserTab, territory: Str, all: [DrawnBird]) -> List<DrawnBird> {
+  path = tab.attribute(territory, "d") else panic("a territory has no outline")
+  path.split('Z').list().flat_map(cell => all.filter(bird => is_inside(bird.place, cell)))
+}
+
+test "each bird stands on one flock's ground, among birds that agree, and the census counts them" {
+  set_time_limit(2m)
+  tab = open_table()
+  all = birds(tab)
+  var sizes = List<Int>(), placed = List<DrawnBird>()
+  for i in 0..tab.count(css(".flock")) {
+    territory = css(".flock:nth-child({i + 1})")
+    flock = birds_on(tab, territory, all)
+    sizes.push(flock.size)
+    placed.extend(flock)
+
+    // The drawing rounds a heading to half a degree, and a bearing is rounded to a whole one.
+    expect every a in flock {
+      every b in flock { a.facing().dot(b.facing()) > 31.5.to_radians().cos() }
+    }
+
+    // The color is the rim's color for the way that the flock faces.
+    if flock.size > 1 {
+      hue = numbers_in(tab.attribute(territory, "fill") else "")[2]
+      expect flock[0].facing().dot(Vector.toward((hue - 35.0).to_radians()))
+        > 16.0.to_radians().cos()
+    }
+  }
+
+  expect all.all(bird => placed.count(other => other == bird) == 1)
+  expect tab.is_visible("{all.size} pigeons")
+  expect figure(tab, "Flocks") == sizes.size
+  expect figure(tab, "Largest flock") == sizes.max()
+  expect figure(tab, "Flocks of one") == sizes.count(size => size == 1)
+  expect figure(tab, "Flocks of one") == tab.count(css(".flock.alone")) > 0
+}
+
+test "a shake or a pressed magnet isn't a cascade, but a flip by the planet is" {
+  tab = open_table()
+  tab.click("Shake")
+  wait(4s)
+  tab.press_in(stage, "space")
+  wait(1s)
+  tab.press("escape")
+  wait(4s)
+  expect figure(tab, "Biggest cascade") == 0
+
+  tab.type("Planet's field", "100")
+  wait(4s)
+  tab.type("Planet's field", "-100")
+  wait(4s)
+  expect figure(tab, "Biggest cascade") == birds(tab).count(bird => bird.facing().x < 0.0)
+}
