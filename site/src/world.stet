@@ -11,6 +11,7 @@ import ./rules/pattern { Pattern }
 import ./rules/reversal { Reversal }
 import ./rules/tabletop { Tabletop }
 import ./rules/trace { Reading, Trace }
+import ./rules/whirlpools { rings }
 
 // This table's patches make a good first loop, so everyone starts with it.
 const first_seed = 1
@@ -35,6 +36,8 @@ var calm_steps = 0
 live neighbors = @top.layout.neighbors()
 pub live bearings = @top.bearings()
 pub live flocks = Flocks.of(@bearings, @neighbors)
+live all_rings = rings(@top.layout)
+pub live whirlpools = @all_rings.filter_map(ring => ring.whirlpool(@top.layout, @top.birds))
 pub live reading = Reading { planet: @forces.planet, northward: @top.northward() }
 
 pub fn choose_magnet(kind: Kind) { @forces.magnet.kind = kind }

@@ -6,6 +6,10 @@ pub Vector is vector
 // The vector of length 1 for an angle, which is in radians clockwise from north.
 pub fn Vector.toward(angle: F64) -> Vector { Vector { x: angle.cos(), y: angle.sin() } }
 
+pub fn Vector.average(all: [Vector]) -> Vector {
+  Vector { x: all.sum(it => it.x), y: all.sum(it => it.y) } / F64(all.size)
+}
+
 pub fn Vector.angle(self) -> F64 { @y.atan2(@x) }
 pub fn Vector.length(self) -> F64 { @dot(self).sqrt() }
 pub fn Vector.distance_to(self, other: Vector) -> F64 { (other - self).length() }

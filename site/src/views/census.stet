@@ -10,6 +10,7 @@ pub view Census() {
       <Figure label="Flocks" count={world.flocks.all.size}/>
       <Figure label="Largest flock" count={world.flocks.largest_size()}/>
       <Figure label="Flocks of one" count={@alone}/>
+      <Figure label="Whirlpools" count={world.whirlpools.size}/>
       <Figure label="Biggest cascade" count={world.cascades.biggest}/>
     </dl>
   </section>

@@ -1,5 +1,5 @@
 import test_tabs { BrowserTab, css, wait }
-import ../reading { DrawnBird, birds, figure, numbers_in, open_table, stage }
+import ../reading { DrawnBird, birds, figure, numbers_in, numbers_of, open_table, stage }
 import ../rules/vector { Vector }
 
 with test_tabs
@@ -64,4 +64,20 @@ test "a shake or a pressed magnet isn't a cascade, but a flip by the planet is" 
   tab.type("Planet's field", "-100")
   wait(4s)
   expect figure(tab, "Biggest cascade") == birds(tab).count(bird => bird.facing().x < 0.0)
+}
+
+test "the whirl makes a clockwise whirlpool under it, which is marked and counted" {
+  tab = open_table()
+  tab.click("Whirl")
+  tab.type("Stubbornness", "0")
+  tab.click("Squares")
+  tab.press_in(stage, "space")
+  wait(8s)
+  expect figure(tab, "Whirlpools") == 1
+  expect numbers_of(tab, ".whirlpool", "transform") == [0.0, 0.0, 1.0, 1.0]
+
+  tab.press("escape")
+  tab.type("Planet's field", "100")
+  wait(8s)
+  expect figure(tab, "Whirlpools") == 0 and tab.count(css(".whirlpool")) == 0
 }

@@ -2,6 +2,7 @@
 import ../input
 import ../rules/vector { Vector }
 import ../world
+import ./eddies { Eddies }
 import ./magnets { HeldMagnet }
 import ./pigeon { Pigeon, Pose }
 import ./rim { Rim, outer_radius }
@@ -35,6 +36,7 @@ pub view Stage() {
     </svg>
     <svg viewBox={view_box} aria-hidden="true">
       <Birds/>
+      <Eddies whirlpools={world.whirlpools}/>
       <HeldMagnet magnet={world.forces.magnet}/>
     </svg>
   </div>

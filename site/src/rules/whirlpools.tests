@@ -1,0 +1,41 @@
+import ./pattern { Pattern }
+
+// On squares, this is almost on a pin.
+const eye = Vector { x: 61.0, y: -23.0 }
+
+// Each bird's heading is `winding` times its direction from the eye, and then `degrees` more.
+fn whirlpools_in(pattern: Pattern, winding: F64, degrees: F64) -> List<Whirlpool> {
+  layout = Layout(pattern, 1)
+  birds = layout.pins.map(pin => Bird {
+    heading: winding * (pin.place - eye).angle() + degrees.to_radians(),
+  })
+
+  rings(layout).filter_map(ring => ring.whirlpool(layout, birds))
+}
+
+test "a lattice's rings are its squares, hexagons or triangles" {
+  (pattern, size) = each((Pattern.squares, 4), (Pattern.honeycomb, 6), (Pattern.triangles, 3))
+  inner = rings(Layout(pattern, 1)).filter(ring => ring.middle.length() < 300.0)
+  expect inner.size > 80 and inner.all(ring => ring.pins.size == size)
+}
+
+test "birds that circle a point make one whirlpool there, which turns their way" {
+  degrees = each(90.0, -90.0)
+  [whirlpool] = whirlpools_in(each(Pattern.all), 1.0, degrees) else panic("there wasn't just one")
+  expect whirlpool.middle.distance_to(eye) < 36.0
+  expect whirlpool.is_clockwise == (degrees > 0.0)
+}
+
+test "a flock, a starburst and a saddle aren't whirlpools" {
+  (winding, degrees) = each((0.0, 90.0), (1.0, 0.0), (-1.0, 90.0))
+  expect whirlpools_in(each(Pattern.all), winding, degrees).is_empty()
+}
+
+test "the border between two opposed flocks isn't a whirlpool" {
+  layout = Layout(:squares, 1)
+  birds = layout.pins.map(pin => Bird {
+    heading: (if pin.place.y < 0.0 { 0.0 } else { pi }) + 0.05 * (pin.place.x * pin.place.y).sin(),
+  })
+
+  expect rings(layout).all(ring => ring.whirlpool(layout, birds) is none)
+}
