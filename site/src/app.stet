@@ -1,4 +1,5 @@
 import ./views/census { Census }
+import ./views/closeup { Closeup }
 import ./views/magnets { MagnetPicker }
 import ./views/planet { Planet }
 import ./views/settings { PinPicker, Temper }
@@ -19,6 +20,7 @@ view Page() {
     <div class="side right">
       <Planet/>
       <Census/>
+      <Closeup/>
     </div>
   </main>
 }

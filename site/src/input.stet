@@ -8,12 +8,16 @@ const key_stride = 20.0
 
 pub var hand = Hand {}
 
+// Where the magnet was last pressed down.
+pub var landing = Vector {}
+
 // The pointer that's pressing the magnet down. Any other finger is ignored until this one lifts.
 var presser: Int? = none
 
 pub fn press(pointer: Int, place: Vector) {
   if @presser is not none { return }
   @presser = pointer
+  @landing = place
   @hand = Hand { place, hold: :pressed }
 }
 
@@ -43,6 +47,7 @@ pub fn nudge(direction: Vector) {
 
 pub fn toggle_press() {
   @hand.hold = if @hand.hold == :pressed { :high } else { :pressed }
+  if @hand.hold == :pressed { @landing = @hand.place }
 }
 
 pub fn put_away() {

@@ -38,6 +38,7 @@ pub live bearings = @top.bearings()
 pub live flocks = Flocks.of(@bearings, @neighbors)
 live all_rings = rings(@top.layout)
 pub live whirlpools = @all_rings.filter_map(ring => ring.whirlpool(@top.layout, @top.birds))
+pub live watched = @top.layout.nearest_pin(input.landing)
 pub live reading = Reading { planet: @forces.planet, northward: @top.northward() }
 
 pub fn choose_magnet(kind: Kind) { @forces.magnet.kind = kind }

@@ -24,3 +24,5 @@
 .glow { position: absolute; inset: 0; border-radius: 50%; will-change: opacity; pointer-events: none }
 .glow.north { box-shadow: 2.2rem 0 2.4rem -1.2rem #ff7a5c }
 .glow.south { box-shadow: -2.2rem 0 2.4rem -1.2rem #35b6ff }
+
+.ring { fill: #fffaf0; stroke: #a87a24; stroke-width: 3.5 }

@@ -33,6 +33,7 @@ pub view Stage() {
     <svg viewBox={view_box} aria-hidden="true">
       <Grain layout={world.top.layout} stubbornness={world.forces.stubbornness}/>
       <Rim/>
+      <Ring place={world.top.layout.pins[world.watched].place}/>
     </svg>
     <svg viewBox={view_box} aria-hidden="true">
       <Birds/>
@@ -40,6 +41,11 @@ pub view Stage() {
       <HeldMagnet magnet={world.forces.magnet}/>
     </svg>
   </div>
+}
+
+// This marks the bird that the close-up shows.
+view Ring(place: Vector) {
+  <circle class="ring" cx={place.x.round_to(1)} cy={place.y.round_to(1)} r="23"/>
 }
 
 view Birds() {
