@@ -53,7 +53,10 @@ body {
 
 .hint { margin: 0; color: var(--muted-foreground); font-size: 0.9rem; line-height: 1.35 }
 
-/* A row of buttons with a picture over each label, of which one is chosen. */
+/* A hint that changes keeps its height, so the controls under it stay where they are. */
+.two-lines { min-height: 2lh }
+
+/* A row of buttons, of which one is chosen. */
 .choices { display: flex; gap: 0.25rem }
 
 .choices button {

@@ -1,5 +1,6 @@
 import ./views/census { Census }
 import ./views/closeup { Closeup }
+import ./views/experiments { Experiments }
 import ./views/magnets { MagnetPicker }
 import ./views/planet { Planet }
 import ./views/settings { PinPicker, Temper }
@@ -14,6 +15,7 @@ view Page() {
     <div class="table"><Stage/></div>
     <div class="side left">
       <MagnetPicker/>
+      <Experiments/>
       <PinPicker/>
       <Temper/>
     </div>

@@ -2,6 +2,7 @@
 import ./input
 import ./rules/bird { step_seconds }
 import ./rules/cascades { Cascades }
+import ./rules/experiment { Experiment }
 import ./rules/field { Forces }
 import ./rules/flocks { Flocks }
 import ./rules/hand { Hold, follow }
@@ -65,6 +66,16 @@ pub fn arrange(chosen: Pattern) {
 pub fn lay_new_table() {
   @seed = random_seed()
   lay_table()
+}
+
+pub fn set_up(experiment: Experiment) {
+  @seed = first_seed
+  @pattern = experiment.pattern
+  lay_table()
+  @forces.conformity = experiment.conformity
+  @forces.stubbornness = experiment.stubbornness
+  @forces.planet = experiment.planet
+  if experiment == :cascades { @reversal = Reversal {} }
 }
 
 // No bird moves to another pin. The old ones go with their pins, and new ones come.

@@ -30,7 +30,7 @@ pub view MagnetPicker() {
         </button>
       }
     </div>
-    <p class="hint">{description(@chosen)}</p>
+    <p class="hint two-lines">{description(@chosen)}</p>
   </section>
 }
 

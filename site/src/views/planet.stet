@@ -34,6 +34,6 @@ pub view Planet() {
         "Stop reversing"
       }
     </button>
-    <p class="hint caption" role="status">{caption(world.reversal?.leg)}</p>
+    <p class="hint" role="status">{caption(world.reversal?.leg)}</p>
   </section>
 }
