@@ -7,6 +7,7 @@ test "the page opens on hundreds of pigeons, which flap and then settle" {
   expect tab.count(css(".pigeon")) > 250
   wait(500ms)
   expect tab.count(css(".wing.raised")) > 20
-  wait(6s)
+  tab.set_frame_rate(10)
+  wait(9s)
   expect tab.count(css(".wing.raised")) == 0
 }

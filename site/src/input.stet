@@ -1,10 +1,13 @@
 // Turns the pointer and the keys into a hand that holds the magnet.
+import math { tau }
 import ./rules/hand { Hand }
 import ./rules/pattern { table_radius }
 import ./rules/vector { Vector }
 
 // How far an arrow key moves the magnet.
 const key_stride = 20.0
+
+const demo_milliseconds = 3200.0
 
 pub var hand = Hand {}
 
@@ -14,8 +17,32 @@ pub var landing = Vector {}
 // The pointer that's pressing the magnet down. Any other finger is ignored until this one lifts.
 var presser: Int? = none
 
+// Until someone takes the magnet, it shows what it can do by itself.
+var is_demo_on = not Window.matches_media("(prefers-reduced-motion: reduce)")
+
+task demonstrate {
+  run while @is_demo_on
+
+  await sleep(1500ms)
+  start = await Window.next_frame()
+  loop {
+    progress = (await Window.next_frame() - start) / demo_milliseconds
+    if progress >= 1.0 { break }
+    place = Vector { x: 2.0 * progress - 1.0, y: 0.4 * (tau * progress).sin() } * table_radius
+    @hand = Hand { place, hold: :pressed }
+  }
+
+  end_demo()
+}
+
+pub fn end_demo() {
+  if @is_demo_on { @hand.hold = :away }
+  @is_demo_on = false
+}
+
 pub fn press(pointer: Int, place: Vector) {
   if @presser is not none { return }
+  end_demo()
   @presser = pointer
   @landing = place
   @hand = Hand { place, hold: :pressed }
@@ -25,6 +52,7 @@ pub fn move(pointer: Int, place: Vector, can_hover: Bool) {
   if @presser == pointer {
     @hand = Hand { place, hold: :pressed }
   } else if @presser is none and can_hover {
+    end_demo()
     @hand = Hand { place, hold: :high }
   }
 }
@@ -41,16 +69,19 @@ pub fn leave() {
 }
 
 pub fn nudge(direction: Vector) {
+  end_demo()
   @hand.place = (@hand.place + direction * key_stride).limited_to(table_radius)
   if @hand.hold == :away { @hand.hold = :high }
 }
 
 pub fn toggle_press() {
+  end_demo()
   @hand.hold = if @hand.hold == :pressed { :high } else { :pressed }
   if @hand.hold == :pressed { @landing = @hand.place }
 }
 
 pub fn put_away() {
+  end_demo()
   @presser = none
   @hand.hold = :away
 }

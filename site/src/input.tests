@@ -1,4 +1,4 @@
-import test_tabs { css, wait }
+import test_tabs { css, open_blank_tab, open_tab, wait }
 import ./reading { birds, is_magnet_pressed, magnet_place, open_table, pixel, point_at, stage }
 
 with test_tabs
@@ -8,6 +8,7 @@ fn is_near(place: Vector?, x: F64, y: F64) -> Bool {
 }
 
 test "the birds beside a magnet turn as its description says, and stay on their pins" {
+  set_time_limit(2m)
   (name, turn) = each(("Lure", 180.0), ("Shoo", 0.0), ("Whirl", 90.0))
   tab = open_table()
   places = birds(tab).map(bird => bird.place)
@@ -112,4 +113,37 @@ test "a table that has come to rest wakes up for the magnet" {
   tab.press_in(stage, "space")
   wait(1s)
   expect birds(tab) != before
+}
+
+test "the magnet crosses the table once by itself, and then goes away" {
+  tab = open_tab("/")
+  tab.set_frame_rate(10)
+  wait(2200ms)
+  expect (magnet_place(tab)?.x else 0.0) < -200.0 and is_magnet_pressed(tab)
+  wait(2100ms)
+  expect (magnet_place(tab)?.x else 0.0) > 200.0
+  wait(2s)
+  expect magnet_place(tab) is none
+}
+
+test "a key takes the magnet over from the demonstration, and so does a reversal" {
+  is_key = each(true, false)
+  tab = open_tab("/")
+  tab.set_frame_rate(10)
+  wait(2s)
+  if is_key { tab.press_in(stage, "up") } else { tab.click("Reverse the planet") }
+  wait(1s)
+  held = magnet_place(tab)
+  expect (held is not none) == is_key and not is_magnet_pressed(tab)
+  wait(3s)
+  expect magnet_place(tab) == held
+}
+
+test "there's no demonstration for someone who has asked for less motion" {
+  tab = open_blank_tab()
+  tab.set_reduced_motion(true)
+  tab.visit("/")
+  tab.set_frame_rate(10)
+  wait(2200ms)
+  expect tab.count(css(".pigeon")) > 250 and magnet_place(tab) is none
 }

@@ -9,11 +9,13 @@ const stage_units = 912.0
 
 pub data DrawnBird { place: Vector, degrees: F64 }
 
-// Opens the page and lets it settle. Few frames are drawn, to keep the tests quick.
+// Opens the page without its demonstration, and lets it settle. Few frames are drawn, to keep the
+// tests quick.
 pub fn open_table() -> BrowserTab {
   tab = open_tab("/")
+  tab.press_in(stage, "escape")
   tab.set_frame_rate(10)
-  wait(5s)
+  wait(4s)
   tab
 }
 

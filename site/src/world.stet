@@ -53,6 +53,7 @@ pub fn set_planet(strength: F64) {
 }
 
 pub fn toggle_reversal() {
+  input.end_demo()
   @reversal = if @reversal is none { Reversal {} } else { none }
   @calm_steps = 0
 }
@@ -80,6 +81,7 @@ pub fn set_up(experiment: Experiment) {
 
 // No bird moves to another pin. The old ones go with their pins, and new ones come.
 fn lay_table() {
+  input.end_demo()
   @top = Tabletop(Layout(@pattern, @seed), @seed)
   @reversal = none
   @forces.planet = 0.0

@@ -3,9 +3,9 @@ import ./field { Forces }
 import ./pattern { Pattern }
 
 pub table Experiment | pattern: Pattern | conformity: F64 | stubbornness: F64 | planet: F64 {
-  ripples    | :triangles | 1.0 | 0.0 | 0.15
-  whirlpools | :honeycomb | 0.0 | 0.0 | 0.0
-  cascades   | :triangles | 0.9 | 0.5 | 0.0
+  ripples            | :triangles       | 1.0             | 0.0               | 0.15
+  whirlpools         | :honeycomb       | 0.0             | 0.0               | 0.0
+  cascades           | :triangles       | 0.9             | 0.5               | 0.0
 }
 
 // The planet and the magnet are left out, since they're what one plays with in an experiment.
