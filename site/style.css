@@ -9,30 +9,40 @@
 }
 
 body {
+  display: grid;
+  align-content: center;
+  min-height: 100dvh;
   background: radial-gradient(circle at 50% 45%, #263545, #10161f 75%) fixed #10161f;
 }
 
 .room {
   display: grid;
   grid-template:
-    "title table right" auto
+    "title table right" min-content
     "left table right" 1fr
-    / minmax(16rem, 19rem) minmax(0, calc(100dvh - 2.5rem)) minmax(16rem, 19rem);
-  gap: 1rem 2rem;
+    / 19rem minmax(0, calc(100dvh - 2.5rem)) 19rem;
+  gap: 0.9rem 1.75rem;
   justify-content: center;
-  min-height: 100dvh;
   padding: 1.25rem 1.5rem;
   background: none;
+  overflow-x: clip;
 }
 
 .title { grid-area: title }
-.table { grid-area: table; align-self: center }
+.table {
+  position: sticky;
+  top: 1.25rem;
+  grid-area: table;
+  align-self: center;
+  container-type: inline-size;
+}
+
 
 .title h1 { margin: 0; color: var(--brass); font-size: 1.9rem; line-height: 1.1 }
 .title h1 small { display: block; color: inherit; font-size: 1.1rem; font-style: italic; font-weight: 400 }
 .title p { margin: 0.5rem 0 0; color: var(--muted-foreground) }
 
-.side { display: flex; flex-direction: column; gap: 1rem; min-width: 0 }
+.side { position: relative; display: flex; flex-direction: column; gap: 0.9rem; min-width: 0 }
 .left { grid-area: left }
 .right { grid-area: right }
 
@@ -69,12 +79,54 @@ body {
   border: 1px solid transparent;
   background: rgb(255 255 255 / 0.05);
   box-shadow: none;
-  font-size: 0.78rem;
+  font-size: 0.75rem;
 }
 
 .choices button:hover { background: rgb(255 255 255 / 0.1) }
 .choices button[aria-pressed="true"] { border-color: var(--brass); background: rgb(226 194 124 / 0.14); color: var(--brass) }
 .choices svg { width: 2.4rem; height: 2.4rem }
 
-.buttons { display: flex; gap: 0.3rem }
-.buttons button { flex: 1 1 auto }
+/* In a narrower window the controls share one column, and the table stays in view beside them. */
+@media (width < 1150px) {
+  .room {
+    grid-template:
+      "table title" auto
+      "table left" auto
+      "table right" 1fr
+      / minmax(0, calc(100dvh - 2.5rem)) 19rem;
+  }
+
+  .table { align-self: start }
+}
+
+@media (width < 700px), (width < 1150px) and (orientation: portrait) {
+  .room {
+    grid-template: "title title" "table table" "left right" 1fr / 1fr 1fr;
+    padding: 1rem 0.75rem 2rem;
+  }
+
+  .table { position: relative; top: 0; justify-self: center; width: min(100%, 75dvh) }
+}
+
+/* On a phone the controls form one list, which starts with the magnet and the planet. */
+@media (width < 620px) {
+  .room { display: flex; flex-direction: column; justify-content: start }
+  .table { align-self: center }
+  .side { display: contents }
+  .side section { order: 2 }
+  .side section:first-child { order: 1 }
+}
+
+/* If there's room, that list scrolls under the table, so the birds are in sight of every control. */
+@media (width < 620px) and (height > 640px) {
+  .table {
+    position: sticky;
+    z-index: 1;
+    width: min(100%, 50dvh);
+    background: #10161f;
+    box-shadow: 0 0 0 0.5rem #10161f, -5rem 0 0 0.5rem #10161f, 5rem 0 0 0.5rem #10161f;
+  }
+
+  body { background: #10161f }
+  :root { scroll-padding-top: 52dvh }
+}

@@ -1,5 +1,6 @@
 import ./views/census { Census }
 import ./views/closeup { Closeup }
+import ./views/corners { Corners }
 import ./views/experiments { Experiments }
 import ./views/magnets { MagnetPicker }
 import ./views/planet { Planet }
@@ -12,7 +13,10 @@ view Page() {
       <h1><small>"A Table of "</small>"Compass Pigeons"</h1>
       <p>"Every bird is a compass needle that tugs on its neighbors. Drag a magnet across them."</p>
     </header>
-    <div class="table"><Stage/></div>
+    <div class="table">
+      <Stage/>
+      <Corners/>
+    </div>
     <div class="side left">
       <MagnetPicker/>
       <Experiments/>

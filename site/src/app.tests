@@ -1,13 +1,34 @@
-import test_tabs { css, open_tab, wait }
+import test_tabs { css, open_tab, role, wait }
 
 with test_tabs
 
 test "the page opens on hundreds of pigeons, which flap and then settle" {
   tab = open_tab("/")
-  expect tab.count(css(".pigeon")) > 250
+  expect tab.count(css(".stage .pigeon")) > 250
   wait(500ms)
   expect tab.count(css(".wing.raised")) > 20
   tab.set_frame_rate(10)
   wait(9s)
   expect tab.count(css(".wing.raised")) == 0
+}
+
+test "the explanation opens and closes" {
+  tab = open_tab("/")
+  tab.click("How it works")
+  expect tab.has_text(role(:dialog), "within 15° of that leader")
+  tab.click("Back to the birds")
+  expect tab.count(role(:dialog)) == 0
+}
+
+test "the page fits a phone, a tablet and a laptop, with the whole table on the first screen" {
+  set_time_limit(2m)
+  (width, height) = each((360, 740), (820, 1180), (1024, 700), (1366, 768))
+  tab = open_tab("/")
+  tab.resize(width, height)
+  expect not tab.overflows_horizontally(css("html"))
+  drawing = tab.bounding_box("The table")
+  expect drawing.width > 300.0 and drawing.y >= 0.0 and drawing.y + drawing.height <= F64(height)
+  for panel in tab.bounding_boxes(css("section")) {
+    expect not panel.overlaps(drawing) and panel.x + panel.width <= F64(width)
+  }
 }

@@ -11,10 +11,10 @@ table label(kind: Kind) -> Str {
 }
 
 table description(kind: Kind) -> Str {
-  :lure  => "A south pole. Every beak turns toward it."
-  :shoo  => "A north pole. The birds turn their backs on it."
-  :comb  => "A bar magnet. It leaves the birds facing the way you drag."
-  :whirl => "A live wire. The birds circle it clockwise."
+  :lure  => "A south pole. Beaks turn toward it."
+  :shoo  => "A north pole. Birds turn their backs on it."
+  :comb  => "A bar. Birds end up facing the way you drag."
+  :whirl => "A live wire. Birds circle it clockwise."
 }
 
 pub view MagnetPicker() {
@@ -30,7 +30,7 @@ pub view MagnetPicker() {
         </button>
       }
     </div>
-    <p class="hint two-lines">{description(@chosen)}</p>
+    <p class="hint">{description(@chosen)}</p>
   </section>
 }
 

@@ -1,5 +1,4 @@
 // The controls for the pins and for the birds' temper.
-import icons { Icon }
 import random
 import ../rules/pattern { Pattern }
 import ../world
@@ -17,10 +16,6 @@ pub view PinPicker() {
           {pattern.label}
         </button>
       }
-    </div>
-    <div class="buttons">
-      <button on.click={world.shake()}><Icon name={icons.vibrate}/>"Shake"</button>
-      <button on.click={world.lay_new_table()}><Icon name={icons.dices}/>"New table"</button>
     </div>
   </section>
 }

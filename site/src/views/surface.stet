@@ -5,14 +5,15 @@ import ../rules/layout { Layout, Pin }
 import ../rules/vector { Vector }
 import ./drawing { hue, line, polyline }
 
-// The ground that a flock stands on. A bird that's alone gets no hue.
-data Territory { outline: Text, hue: Int? }
+// The ground that a flock stands on.
+data Territory { outline: Text, hue: Int, is_alone: Bool }
 
 pub view Territories(layout: Layout, flocks: Flocks, bearings: [Bearing]) {
   live cells = layout.pins.map(pin => polyline(pin.cell.sides.map(side => side.from)) + "Z")
   live territories = flocks.all.map(flock => Territory {
     outline: flock.members.sorted().map(bird => @cells[bird]).join(""),
-    hue: if flock.is_alone() { none } else { hue(bearings[flock.leader]) },
+    hue: hue(bearings[flock.leader]),
+    is_alone: flock.is_alone(),
   })
 
   for i, territory in @territories key i { <Ground territory={territory}/> }
@@ -22,9 +23,9 @@ pub view Territories(layout: Layout, flocks: Flocks, bearings: [Bearing]) {
 view Ground(territory: Territory) {
   <path
     class="flock"
-    class.alone={territory.hue is none}
+    class.alone={territory.is_alone}
     d={territory.outline}
-    fill="oklch(0.85 0.09 {territory.hue else 0})"
+    fill={if territory.is_alone { "oklch(0.91 0.055 {territory.hue})" } else { "oklch(0.83 0.1 {territory.hue})" }}
   />
 }
 

@@ -1,0 +1,34 @@
+// The dialog that explains the table.
+import widgets/dialog { Dialog }
+import ../rules/flocks { leeway }
+
+pub view About(on.close) {
+  <Dialog aria-label="How it works" class="about" on.close={on.close()}>
+    <h2 tabindex="-1" autofocus>"How it works"</h2>
+    <p>
+      "Each pigeon is a compass needle, and its red beak is the north end. It never leaves its pin. "
+      "It only turns, toward the sum of four fields there: your magnet's, the planet's, its "
+      "neighbors' and the iron's. North is to the right."
+    </p>
+    <h3>"Flocks"</h3>
+    <p>
+      "A flock spreads from a leader, neighbor by neighbor, through the birds that face within "
+      "{leeway}° of that leader. Its ground takes the rim's color for the way that it faces. Every "
+      "bird is in exactly one flock, and a flock of one is paler. A spiral marks a whirlpool."
+    </p>
+    <h3>"Cascades"</h3>
+    <p>
+      "The tabletop is inlaid with patches of iron, whose grain shows as fine scratches. A bird "
+      "likes to lie along the grain, either way round. So when the planet reverses, a patch holds "
+      "out until one bird gives way and drags the rest with it. That's a step on the chart, and the "
+      "red number is how many birds flipped. Real iron does this too: it's called the Barkhausen "
+      "effect, and the loop is called hysteresis."
+    </p>
+    <h3>"Without a mouse"</h3>
+    <p>
+      "Tab to the table. The arrow keys move the magnet, " <kbd>"Space"</kbd>
+      " presses it down or lifts it, and " <kbd>"Esc"</kbd> " puts it away."
+    </p>
+    <button class="primary" on.click={on.close()}>"Back to the birds"</button>
+  </Dialog>
+}

@@ -1,0 +1,19 @@
+// The buttons in the corners that the round table leaves free.
+import icons { Icon }
+import ../world
+import ./about { About }
+
+pub view Corners() {
+  var is_explaining = false
+
+  <button class="corner top start" on.click={@is_explaining = true}>
+    <Icon name={icons.info}/><span>"How it works"</span>
+  </button>
+  <button class="corner bottom start" on.click={world.shake()}>
+    <Icon name={icons.vibrate}/><span>"Shake"</span>
+  </button>
+  <button class="corner bottom finish" on.click={world.lay_new_table()}>
+    <Icon name={icons.dices}/><span>"New table"</span>
+  </button>
+  if @is_explaining { <About on.close={@is_explaining = false}/> }
+}
