@@ -1,4 +1,5 @@
 .corner { position: absolute; border-radius: 2rem }
+.corner[aria-pressed="true"] { color: var(--brass) }
 .top { top: 0 }
 .bottom { bottom: 0 }
 .start { left: 0 }

@@ -1,5 +1,6 @@
 // The buttons in the corners that the round table leaves free.
 import icons { Icon }
+import ../chimes
 import ../world
 import ./about { About }
 
@@ -8,6 +9,9 @@ pub view Corners() {
 
   <button class="corner top start" on.click={@is_explaining = true}>
     <Icon name={icons.info}/><span>"How it works"</span>
+  </button>
+  <button class="corner top finish" aria-pressed={chimes.is_on} on.click={chimes.toggle()}>
+    <Icon name={if chimes.is_on { icons.volume_2 } else { icons.volume_x }}/><span>"Chimes"</span>
   </button>
   <button class="corner bottom start" on.click={world.shake()}>
     <Icon name={icons.vibrate}/><span>"Shake"</span>
