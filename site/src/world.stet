@@ -10,6 +10,7 @@ import ./rules/layout { Layout }
 import ./rules/magnet { Kind }
 import ./rules/pattern { Pattern }
 import ./rules/reversal { Reversal }
+import ./rules/storm { Storm }
 import ./rules/tabletop { Tabletop }
 import ./rules/trace { Reading, Trace }
 import ./rules/whirlpools { rings }
@@ -65,7 +66,7 @@ pub fn arrange(chosen: Pattern) {
 }
 
 pub fn lay_new_table() {
-  @seed = random_seed()
+  @seed = Random.below(1_000_000_000)
   lay_table()
 }
 
@@ -94,13 +95,7 @@ fn clear_chart() {
   @cascades = Cascades()
 }
 
-pub fn shake() {
-  @top.shake(random_seed())
-  @cascades.ignore_this_burst()
-  @calm_steps = 0
-}
-
-fn random_seed() -> Int { Random.below(1_000_000_000) }
+pub fn raise_storm() { @forces.storm = Storm(F64(Random.below(1000))) }
 
 task wake {
   restart on @forces, input.hand
@@ -126,10 +121,12 @@ task animate {
 
 fn step() {
   follow(edit @forces.magnet, input.hand)
+  @forces.storm.advance()
   advance_reversal()
   @top.step(@forces)
   @trace.record(@reading)
-  if @forces.magnet.strength > Hold.high.strength { @cascades.ignore_this_burst() }
+  is_forced = @forces.magnet.strength > Hold.high.strength or @forces.storm.is_raging()
+  if is_forced { @cascades.ignore_this_burst() }
   @cascades.watch(@top, @reading)
   @calm_steps = if @top.fastest_spin() < resting_spin { @calm_steps + 1 } else { 0 }
 }

@@ -14,7 +14,7 @@ const most_remembered = 16
 // `middle` is halfway along the cascade's step on the chart.
 pub data Cascade { birds: Int, middle: Reading }
 
-// A burst that someone forced, with a pressed magnet or a shake, has no start and isn't counted.
+// A burst that someone forced, with a pressed magnet or a storm, has no start and isn't counted.
 data Burst { start: Start?, quiet_steps: Int = 0 }
 data Start { bearings: List<Bearing>, reading: Reading }
 

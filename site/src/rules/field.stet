@@ -2,6 +2,7 @@
 import ./bird { Bird }
 import ./layout { Pin }
 import ./magnet { Magnet }
+import ./storm { Storm }
 import ./vector { Vector }
 
 const neighbor_strength = 0.3
@@ -11,6 +12,7 @@ const iron_strength = 3.2
 pub data Forces {
   // This runs from -1, where the planet's field points south, to 1 where it points north.
   planet: F64 = 0.0,
+  storm: Storm = Storm.calm(),
   magnet: Magnet = Magnet {},
   // This runs from 0, where birds line up beak to tail as real needles do, to 1 where they also
   // copy the birds at their sides.
@@ -26,7 +28,7 @@ pub fn Field.combined(self) -> Vector { @planet + @magnet + @neighbors + @iron }
 // The field at `pin`, on which `bird` stands. The pin's links are positions in `birds`.
 pub fn Field.at(pin: Pin, bird: Bird, birds: [Bird], forces: Forces) -> Field {
   Field {
-    planet: Vector { x: forces.planet },
+    planet: Vector { x: forces.planet } + forces.storm.field_at(pin.place),
     magnet: forces.magnet.field_at(pin.place),
     neighbors: from_neighbors(pin, birds, forces.conformity),
     iron: from_iron(pin, bird, forces.stubbornness),

@@ -6,9 +6,8 @@ import ./bird { Bird }
 import ./field { Field, Forces }
 import ./layout { Layout }
 
-const shake_spin = 30.0
-
-// Bird number n stands on pin number n.
+// Bird number n stands on pin number n. Other files can't write either field, and only `step`
+// changes one.
 pub type Tabletop { pub readonly layout: Layout, pub readonly birds: List<Bird> }
   claim @birds.size == @layout.pins.size
 
@@ -36,15 +35,6 @@ pub fn Tabletop.step(edit self, forces: Forces) {
 
   @birds =
     List.filled_by(@birds.size, pin => @birds[pin].turned_by(@field_at(pin, forces).combined()))
-}
-
-// A knock on the table sets every bird spinning, and leaves the turning to `step`.
-pub fn Tabletop.shake(edit self, seed: Int) {
-  claim identical(@layout, old @layout)
-  claim every pin, bird in old @birds { identical(@birds[pin].heading, bird.heading) }
-
-  var rng = random.new(seed)
-  @birds = @birds.map(bird => Bird { ..bird, spin: shake_spin * rng.normal() })
 }
 
 pub fn Tabletop.bearings(self) -> List<Bearing> { @birds.map(bird => from_radians(bird.heading)) }

@@ -2,6 +2,7 @@ import math { pi }
 import ./bird { step_seconds }
 import ./magnet { Kind, Magnet }
 import ./pattern { Pattern }
+import ./storm { Storm }
 import ./vector { Vector }
 
 fn Tabletop.run(edit self, forces: Forces, seconds: F64) {
@@ -45,7 +46,7 @@ test "a bird that's knocked sends a ripple outward, which takes time to arrive" 
   expect spins.any(spin => spin > 0.2)
 }
 
-test "the strongest forces and a shaking can't make the birds spin out of control" {
+test "the strongest forces and a storm can't make the birds spin out of control" {
   var top = Tabletop(Layout(each(Pattern.all), 2), 2)
   magnet = Magnet {
     kind: each(Kind.lure, Kind.comb),
@@ -53,7 +54,7 @@ test "the strongest forces and a shaking can't make the birds spin out of contro
     strength: 1.0,
   }
 
-  top.shake(3)
+  top.run(Forces { magnet, storm: Storm(3.0) }, 0.1)
   expect top.fastest_spin() > 20.0
   top.run(Forces { planet: 1.0, magnet, conformity: 1.0, stubbornness: 1.0 }, 8.0)
   expect top.fastest_spin() < 1.0

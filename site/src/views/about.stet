@@ -8,7 +8,7 @@ pub view About(on.close) {
     <p>
       "Each pigeon is a compass needle, and its red beak is the north end. It never leaves its pin. "
       "It only turns, toward the sum of four fields there: your magnet's, the planet's, its "
-      "neighbors' and the iron's. North is to the right."
+      "neighbors' and the iron's. North is to the right, and a storm scrambles the planet's field."
     </p>
     <h3>"Flocks"</h3>
     <p>

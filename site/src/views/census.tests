@@ -49,9 +49,9 @@ test "each bird stands on one flock's ground, among birds that agree, and the ce
   expect figure(tab, "Flocks of one") == tab.count(css(".flock.alone")) > 0
 }
 
-test "a shake or a pressed magnet isn't a cascade, but a flip by the planet is" {
+test "a storm or a pressed magnet isn't a cascade, but a flip by the planet is" {
   tab = open_table()
-  tab.click("Shake")
+  tab.click("Storm")
   wait(4s)
   tab.press_in(stage, "space")
   wait(1s)

@@ -13,8 +13,8 @@ pub view Corners() {
   <button class="corner top finish" aria-pressed={chimes.is_on} on.click={chimes.toggle()}>
     <Icon name={if chimes.is_on { icons.volume_2 } else { icons.volume_x }}/><span>"Chimes"</span>
   </button>
-  <button class="corner bottom start" on.click={world.shake()}>
-    <Icon name={icons.vibrate}/><span>"Shake"</span>
+  <button class="corner bottom start" on.click={world.raise_storm()}>
+    <Icon name={icons.cloud_lightning}/><span>"Storm"</span>
   </button>
   <button class="corner bottom finish" on.click={world.lay_new_table()}>
     <Icon name={icons.dices}/><span>"New table"</span>

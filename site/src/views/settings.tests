@@ -37,10 +37,10 @@ test "a new table has a new scatter and new iron" {
   expect tab.texts(css("[aria-label=Patterns] [aria-pressed=true]")) == ["Scatter"]
 }
 
-test "a shake wakes a table that's at rest" {
+test "a storm wakes a table that's at rest" {
   tab = open_table()
   wait(15s)
-  tab.click("Shake")
+  tab.click("Storm")
   wait(200ms)
   expect flapping(tab) > 100
 }

@@ -25,7 +25,13 @@ view Ground(territory: Territory) {
     class="flock"
     class.alone={territory.is_alone}
     d={territory.outline}
-    fill={if territory.is_alone { "oklch(0.91 0.055 {territory.hue})" } else { "oklch(0.83 0.1 {territory.hue})" }}
+    fill={
+      if territory.is_alone {
+        "oklch(0.91 0.055 {territory.hue})"
+      } else {
+        "oklch(0.83 0.1 {territory.hue})"
+      }
+    }
   />
 }
 
