@@ -121,6 +121,7 @@ body {
 @media (width < 620px) and (height > 640px) {
   .table {
     position: sticky;
+    top: 0.5rem;
     z-index: 1;
     width: min(100%, 50dvh);
     background: #10161f;

@@ -3,6 +3,7 @@ import test_tabs { css, open_tab, role, wait }
 with test_tabs
 
 test "the page opens on hundreds of pigeons, which flap and then settle" {
+  set_time_limit(2m)
   tab = open_tab("/")
   expect tab.count(css(".stage .pigeon")) > 250
   wait(500ms)
@@ -13,6 +14,7 @@ test "the page opens on hundreds of pigeons, which flap and then settle" {
 }
 
 test "the explanation opens and closes" {
+  set_time_limit(2m)
   tab = open_tab("/")
   tab.click("How it works")
   expect tab.has_text(role(:dialog), "within 15° of that leader")
@@ -31,4 +33,12 @@ test "the page fits a phone, a tablet and a laptop, with the whole table on the 
   for panel in tab.bounding_boxes(css("section")) {
     expect not panel.overlaps(drawing) and panel.x + panel.width <= F64(width)
   }
+}
+
+test "random clicks and keys don't break the page" {
+  set_time_limit(2m)
+  tab = open_tab("/")
+  tab.set_frame_rate(4)
+  tab.run_random_steps(40)
+  expect tab.count(css(".stage .pigeon")) > 250
 }

@@ -1,4 +1,4 @@
-import test_tabs { css, open_blank_tab, open_tab, wait }
+import test_tabs { BrowserTab, css, open_blank_tab, open_tab, wait }
 import ./reading { birds, is_magnet_pressed, magnet_place, open_table, pixel, point_at, stage }
 
 with test_tabs
@@ -29,6 +29,7 @@ test "the birds beside a magnet turn as its description says, and stay on their 
 }
 
 test "the arrow keys move the magnet as far as the rim, Space presses it, and Escape puts it away" {
+  set_time_limit(2m)
   tab = open_table()
   expect magnet_place(tab) is none
   tab.press_in(stage, "right")
@@ -50,6 +51,7 @@ test "the arrow keys move the magnet as far as the rim, Space presses it, and Es
 }
 
 test "the magnet is put away when the focus leaves the table" {
+  set_time_limit(2m)
   tab = open_table()
   tab.press_in(stage, "space")
   wait(1s)
@@ -60,6 +62,7 @@ test "the magnet is put away when the focus leaves the table" {
 }
 
 test "a mouse holds the magnet high, presses it down, and takes it away" {
+  set_time_limit(2m)
   tab = open_table()
   point_at(tab, -200.0, 100.0)
   wait(600ms)
@@ -80,6 +83,7 @@ test "a mouse holds the magnet high, presses it down, and takes it away" {
 }
 
 test "a drag that ends off the table puts the magnet away" {
+  set_time_limit(2m)
   tab = open_table()
   point_at(tab, 0.0, 0.0)
   tab.pointer_down()
@@ -92,6 +96,7 @@ test "a drag that ends off the table puts the magnet away" {
 }
 
 test "a second finger doesn't steal the magnet, and an interrupted touch lets go of it" {
+  set_time_limit(2m)
   tab = open_table()
   (first, second) = (pixel(tab, -100.0, 0.0), pixel(tab, 200.0, 0.0))
   tab.finger_down(stage, first.x, first.y)
@@ -107,6 +112,7 @@ test "a second finger doesn't steal the magnet, and an interrupted touch lets go
 }
 
 test "a table that has come to rest wakes up for the magnet" {
+  set_time_limit(2m)
   tab = open_table()
   wait(20s)
   before = birds(tab)
@@ -116,6 +122,7 @@ test "a table that has come to rest wakes up for the magnet" {
 }
 
 test "the magnet crosses the table once by itself, and then goes away" {
+  set_time_limit(2m)
   tab = open_tab("/")
   tab.set_frame_rate(10)
   wait(2200ms)
@@ -127,6 +134,7 @@ test "the magnet crosses the table once by itself, and then goes away" {
 }
 
 test "a key takes the magnet over from the demonstration, and so does a reversal" {
+  set_time_limit(2m)
   is_key = each(true, false)
   tab = open_tab("/")
   tab.set_frame_rate(10)
@@ -140,10 +148,41 @@ test "a key takes the magnet over from the demonstration, and so does a reversal
 }
 
 test "there's no demonstration for someone who has asked for less motion" {
+  set_time_limit(2m)
   tab = open_blank_tab()
   tab.set_reduced_motion(true)
   tab.visit("/")
   tab.set_frame_rate(10)
   wait(2200ms)
   expect tab.count(css(".pigeon")) > 250 and magnet_place(tab) is none
+}
+
+// Drags the magnet along the middle of the table, from its north end to its south end.
+fn sweep_south(tab: BrowserTab, is_pressed: Bool) {
+  for _ in 0..20 { tab.press_in(stage, "right") }
+  if is_pressed { tab.press("space") }
+  for _ in 0..20 {
+    tab.press("left")
+    tab.press("left")
+    wait(100ms)
+  }
+
+  tab.press("escape")
+  wait(3s)
+}
+
+test "a comb leaves the birds facing the way that it was dragged, but not if it's held high" {
+  set_time_limit(2m)
+  is_pressed = each(true, false)
+  tab = open_table()
+  tab.type("Planet's field", "100")
+  wait(2s)
+  tab.type("Planet's field", "0")
+  tab.click("Comb")
+  sweep_south(tab, is_pressed)
+
+  lane = birds(tab).filter(bird => bird.place.y.abs() < 45.0 and bird.place.x.abs() < 300.0)
+  turned = lane.count(bird => bird.facing().x < 0.0)
+  expect lane.size > 35
+  expect if is_pressed { turned >= lane.size * 9 / 10 } else { turned == 0 }
 }

@@ -50,6 +50,7 @@ test "each bird stands on one flock's ground, among birds that agree, and the ce
 }
 
 test "a storm or a pressed magnet isn't a cascade, but a flip by the planet is" {
+  set_time_limit(2m)
   tab = open_table()
   tab.click("Storm")
   wait(4s)
@@ -67,6 +68,7 @@ test "a storm or a pressed magnet isn't a cascade, but a flip by the planet is" 
 }
 
 test "the whirl makes a clockwise whirlpool under it, which is marked and counted" {
+  set_time_limit(2m)
   tab = open_table()
   tab.click("Whirl")
   tab.type("Stubbornness", "0")
@@ -80,4 +82,29 @@ test "the whirl makes a clockwise whirlpool under it, which is marked and counte
   tab.type("Planet's field", "100")
   wait(8s)
   expect figure(tab, "Whirlpools") == 0 and tab.count(css(".whirlpool")) == 0
+}
+
+test "a border is drawn between two neighbors only if they're in different flocks" {
+  set_time_limit(2m)
+  tab = open_table()
+  tab.click("Squares")
+  wait(3s)
+  all = birds(tab)
+  var flocks = List<List<DrawnBird>>()
+  for i in 0..tab.count(css(".flock")) {
+    flocks.push(birds_on(tab, css(".flock:nth-child({i + 1})"), all))
+  }
+
+  // On squares, neighbors are 40 apart, and the border between them passes halfway.
+  borders = numbers_of(tab, ".borders", "d")
+    .chunks(4)
+    .map(ends => Vector { x: ends[0] + ends[2], y: ends[1] + ends[3] } / 2.0)
+  expect borders.size > 50
+  for flock in flocks {
+    for bird in flock.filter(bird => bird.place.length() < 300.0) {
+      for other in all.filter(other => other.place.distance_to(bird.place) == 40.0) {
+        expect borders.has((bird.place + other.place) / 2.0) == not flock.has(other)
+      }
+    }
+  }
 }

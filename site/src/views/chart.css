@@ -5,4 +5,7 @@
 .trace { fill: none; stroke: #27304a; stroke-width: 1.8; stroke-linejoin: round }
 .now { fill: #d3303a; stroke: #fff; stroke-width: 1.5 }
 text { fill: var(--muted-foreground); font-size: 11.5px; text-anchor: middle }
-.cascade { fill: #b3202c; font-weight: 700 }
+
+/* A label has a halo of paper, so the newest can be read where several loops overlap. */
+.cascade { fill: #b3202c; stroke: #f3ecdc; stroke-width: 3; paint-order: stroke; font-weight: 700; text-anchor: end }
+.cascade.falling { text-anchor: start }

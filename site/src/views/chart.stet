@@ -35,7 +35,8 @@ view Label(cascade: Cascade) {
 
   <text
     class="cascade"
-    x={(@step.x - 13.0 * @step.x.sign()).round_to(1)}
+    class.falling={@step.x < 0.0}
+    x={(@step.x + if @step.x < 0.0 { 5.0 } else { -5.0 }).round_to(1)}
     y={(@step.y + 4.0).round_to(1)}
   >
     "{cascade.birds}"

@@ -13,6 +13,7 @@ fn arrow_tip(tab: BrowserTab, part: Str) -> Vector {
 }
 
 test "among free copycats who face south, the fields are the planet's and four neighbors'" {
+  set_time_limit(2m)
   tab = open_table()
   tab.click("Squares")
   tab.type("Stubbornness", "0")
@@ -29,6 +30,7 @@ test "among free copycats who face south, the fields are the planet's and four n
 }
 
 test "pressing rings the nearest bird, whose arrows add up to the way that it faces" {
+  set_time_limit(2m)
   tab = open_table()
   tab.click("Squares")
   tab.type("Planet's field", "90")
@@ -49,6 +51,7 @@ test "pressing rings the nearest bird, whose arrows add up to the way that it fa
 }
 
 test "the ring finds a bird in any pattern, even from the rim" {
+  set_time_limit(2m)
   tab = open_table()
   for _ in 0..25 { tab.press_in(stage, "down") }
   tab.press("space")

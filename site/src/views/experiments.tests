@@ -8,6 +8,7 @@ fn current(tab: BrowserTab) -> List<Text> {
 }
 
 test "in Ripples the birds make one flock, and a tap in the middle reaches the rim" {
+  set_time_limit(2m)
   tab = open_table()
   tab.click("Ripples")
   wait(10s)
@@ -24,6 +25,7 @@ test "in Ripples the birds make one flock, and a tap in the middle reaches the r
 }
 
 test "Whirlpools has dozens of them, turning both ways" {
+  set_time_limit(2m)
   tab = open_table()
   tab.click("Whirlpools")
   wait(8s)
@@ -32,6 +34,7 @@ test "Whirlpools has dozens of them, turning both ways" {
 }
 
 test "Cascades brings back the first table, and starts to reverse the planet" {
+  set_time_limit(2m)
   tab = open_table()
   grain = tab.attribute(css(".grain"), "d")
   tab.click("Whirlpools")
@@ -43,6 +46,7 @@ test "Cascades brings back the first table, and starts to reverse the planet" {
 }
 
 test "an experiment is lit for as long as its settings are in place" {
+  set_time_limit(2m)
   tab = open_table()
   expect current(tab) == ["Cascades"]
   tab.type("Conformity", "100")

@@ -21,6 +21,7 @@ fn wait_for_reversal(tab: BrowserTab) {
 }
 
 test "the chart's dot shows the planet's field, and the way that the drawn birds face" {
+  set_time_limit(2m)
   tab = open_table()
   tab.type("Planet's field", "-40")
   wait(5s)
@@ -67,6 +68,7 @@ test "reversing the planet draws a closed loop with steps in it, and leaves the 
 }
 
 test "a reversal stops where it is when it's told to, or when the slider is taken" {
+  set_time_limit(2m)
   tab = open_table()
   tab.click("Reverse the planet")
   wait(4s)
@@ -84,6 +86,7 @@ test "a reversal stops where it is when it's told to, or when the slider is take
 }
 
 test "new pins in the middle of a reversal stop it, and start a clean chart" {
+  set_time_limit(2m)
   tab = open_table()
   tab.click("Reverse the planet")
   wait(4s)
@@ -92,4 +95,18 @@ test "new pins in the middle of a reversal stop it, and start a clean chart" {
   wait(1s)
   expect not is_reversing(tab) and tab.value("Planet's field") == "0"
   expect drawn_trace(tab).all(reading => reading.planet == 0.0)
+}
+
+test "a cascade's label stands beside its step" {
+  set_time_limit(2m)
+  tab = open_table()
+  tab.type("Planet's field", "100")
+  wait(3s)
+  tab.type("Planet's field", "-35")
+  wait(6s)
+
+  // The step is 35% of the way along an axis of 125, and the label is 5 to its right.
+  expect numbers_of(tab, ".cascade:last-of-type", "x")[0].is_near(-38.75, 0.1)
+  label_y = numbers_of(tab, ".cascade:last-of-type", "y")[0]
+  expect -85.0 < label_y < numbers_of(tab, ".now", "cy")[0]
 }

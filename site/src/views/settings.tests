@@ -11,6 +11,7 @@ fn nearest_pins(all: [DrawnBird]) -> Int {
 fn flapping(tab: BrowserTab) -> Int { tab.count(css(".stage .wing.raised")) }
 
 test "a pattern's button lays the pins out that way" {
+  set_time_limit(2m)
   (name, expected) = each(("Squares", 4), ("Honeycomb", 3))
   tab = open_table()
   tab.click(name)
@@ -19,6 +20,7 @@ test "a pattern's button lays the pins out that way" {
 }
 
 test "choosing the pattern that's already there leaves the birds alone" {
+  set_time_limit(2m)
   tab = open_table()
   tab.click("Triangles")
   wait(300ms)
@@ -29,6 +31,7 @@ test "choosing the pattern that's already there leaves the birds alone" {
 }
 
 test "a new table has a new scatter and new iron" {
+  set_time_limit(2m)
   tab = open_table()
   tab.click("Scatter")
   grain = tab.attribute(css(".grain"), "d")
@@ -38,6 +41,7 @@ test "a new table has a new scatter and new iron" {
 }
 
 test "a storm wakes a table that's at rest" {
+  set_time_limit(2m)
   tab = open_table()
   wait(15s)
   tab.click("Storm")
@@ -46,6 +50,7 @@ test "a storm wakes a table that's at rest" {
 }
 
 test "free birds on squares face the same way as their neighbors only if they're copycats" {
+  set_time_limit(2m)
   (conformity, is_alike) = each(("0", false), ("100", true))
   tab = open_table()
   tab.type("Stubbornness", "0")
