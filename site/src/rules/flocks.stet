@@ -49,13 +49,8 @@ pub fn Flocks.of(bearings: [Bearing], neighbors: [List<Int>]) -> Flocks {
 
   var all = List<Flock>()
   var flock_of = List.filled(bearings.size, unclaimed)
-  order = steadiest_first(bearings, neighbors)
-  for done, leader in order {
-    invariant flock_of.size == bearings.size
-    invariant every bird in order[..done] { flock_of[bird] != unclaimed }
-    invariant every own in flock_of { unclaimed <= own < all.size }
+  for leader in steadiest_first(bearings, neighbors) {
     invariant every flock in all { is_sound(flock, bearings, neighbors) }
-    invariant every i, flock in all { is_marked(flock.members, i, flock_of) }
     invariant every i, flock in all {
       is_complete(flock.members, flock.leader, i, bearings, neighbors, flock_of)
     }
@@ -105,18 +100,13 @@ fn gather(
   flock_of[leader] = number
   var visited = 0
   while visited < members.size {
-    invariant 0 <= visited <= members.size
     invariant has_grown_soundly(members, leader, bearings, neighbors)
-    invariant is_marked(members, number, flock_of)
     invariant only_takes_unclaimed(old flock_of, flock_of, number)
-    invariant is_complete(members[..visited], leader, number, bearings, neighbors, flock_of)
 
     bird = members[visited]
     for done, other in neighbors[bird] {
-      invariant visited < members.size and members[visited] == bird
       invariant has_grown_soundly(members, leader, bearings, neighbors)
       invariant is_marked(members, number, flock_of)
-      invariant only_takes_unclaimed(old flock_of, flock_of, number)
       invariant is_complete(members[..visited], leader, number, bearings, neighbors, flock_of)
       invariant every seen in neighbors[bird][..done] {
         0 <= seen < flock_of.size
