@@ -51,6 +51,10 @@ pub fn magnet_place(tab: BrowserTab) -> Vector? {
   Vector { x: numbers[0], y: numbers[1] }
 }
 
+pub fn ring_place(tab: BrowserTab) -> Vector {
+  Vector { x: numbers_of(tab, ".ring", "cx")[0], y: numbers_of(tab, ".ring", "cy")[0] }
+}
+
 pub fn is_magnet_pressed(tab: BrowserTab) -> Bool { tab.count(css(".force[opacity='1']")) == 1 }
 
 // Where a place on the table is, in pixels from the corner of its drawing.

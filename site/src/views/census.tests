@@ -1,5 +1,7 @@
 import test_tabs { BrowserTab, css, wait }
-import ../reading { DrawnBird, birds, figure, numbers_in, numbers_of, open_table, stage }
+import ../reading {
+  DrawnBird, birds, figure, numbers_in, numbers_of, open_table, ring_place, stage,
+}
 import ../rules/vector { Vector }
 
 with test_tabs
@@ -21,12 +23,18 @@ test "each bird stands on one flock's ground, among birds that agree, and the ce
   set_time_limit(2m)
   tab = open_table()
   all = birds(tab)
+  ring = ring_place(tab)
   var sizes = List<Int>(), placed = List<DrawnBird>()
   for i in 0..tab.count(css(".flock")) {
     territory = css(".flock:nth-child({i + 1})")
     flock = birds_on(tab, territory, all)
     sizes.push(flock.size)
     placed.extend(flock)
+
+    // The close-up tells of the flock that the ringed bird is in.
+    if flock.any(bird => bird.place == ring) {
+      expect tab.has_text(css(".doing"), "in a flock of {flock.size}.")
+    }
 
     // The drawing rounds a heading to half a degree, and a bearing is rounded to a whole one.
     expect every a in flock {

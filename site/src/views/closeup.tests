@@ -1,11 +1,7 @@
 import test_tabs { BrowserTab, css, wait }
-import ../reading { birds, numbers_of, open_table, stage }
+import ../reading { birds, numbers_of, open_table, ring_place, stage }
 
 with test_tabs
-
-fn ring_place(tab: BrowserTab) -> Vector {
-  Vector { x: numbers_of(tab, ".ring", "cx")[0], y: numbers_of(tab, ".ring", "cy")[0] }
-}
 
 fn arrow_tip(tab: BrowserTab, part: Str) -> Vector {
   [_, _, x, y, ..] = numbers_of(tab, ".arrow.from-{part}", "d") else return Vector {}

@@ -110,3 +110,16 @@ test "a cascade's label stands beside its step" {
   label_y = numbers_of(tab, ".cascade:last-of-type", "y")[0]
   expect -85.0 < label_y < numbers_of(tab, ".now", "cy")[0]
 }
+
+test "the side that the planet points to glows, and the birds face it the right way up" {
+  set_time_limit(2m)
+  (percent, lit, unlit, scale) =
+    each(("100", "north", "south", "1"), ("-100", "south", "north", "-1"))
+  tab = open_table()
+  tab.type("Planet's field", percent)
+  wait(4s)
+  expect numbers_of(tab, ".glow.{lit}", "style") == [1.0]
+  expect numbers_of(tab, ".glow.{unlit}", "style") == [0.0]
+  upright = tab.count(css(".stage .pigeon[transform$='scale(1 {scale})']"))
+  expect upright == tab.count(css(".stage .pigeon"))
+}
