@@ -9,12 +9,17 @@ const stage_units = 912.0
 
 pub data DrawnBird { place: Vector, degrees: F64 }
 
-// Opens the page without its demonstration, and lets it settle. Few frames are drawn, to keep the
-// tests quick.
-pub fn open_table() -> BrowserTab {
+// Opens the page without its demonstration. Few frames are drawn, to keep the tests quick.
+pub fn open_page() -> BrowserTab {
   tab = open_tab("/")
   tab.press_in(stage, "escape")
   tab.set_frame_rate(10)
+  tab
+}
+
+// Opens the page, and waits out the birds' first flurry. They aren't at rest yet.
+pub fn open_table() -> BrowserTab {
+  tab = open_page()
   wait(4s)
   tab
 }
