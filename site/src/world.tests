@@ -1,6 +1,7 @@
 // When a new table's settling ends, and what's counted before and after that.
 import test_tabs { BrowserTab, css, wait }
-import ./reading { figure, open_page, point_at }
+import ./reading { figure, open_page, point_at, stage }
+import ./rules/pattern { Pattern }
 
 with test_tabs
 
@@ -80,4 +81,60 @@ test "a reversal ends the settling" {
   wait(1m)
   expect tab.is_visible("Reverse the planet")
   expect shown(tab) == ("94 12 185 94 12 185", 185)
+}
+
+type Percent = Int where 0 <= it <= 100
+
+// Each press of "New table" gives other iron.
+type Presses = Int where 0 <= it <= 5
+
+test "a new table that's left alone shows no cascade, whatever its pattern, iron and temper" (
+  pattern: Pattern,
+  presses: Presses,
+  conformity: Percent,
+  stubbornness: Percent,
+) {
+  set_time_limit(5m)
+  tab = open_page()
+  tab.type("Conformity", "{conformity}")
+  tab.type("Stubbornness", "{stubbornness}")
+  tab.click(pattern.label)
+  for _ in 0..presses { tab.click("New table") }
+  wait(2m)
+  expect shown(tab) == ("", 0)
+}
+
+type Opening = first_table | pattern(Pattern) | ripples | whirlpools
+type Touch = hover | press | put_away | storm | conformity(Percent) | stubbornness(Percent)
+
+// These come a second and a half apart, so they're over before any new table could come to rest.
+type Touches = List<Touch> where it.size <= 3
+
+test "no magnet, storm or change of temper ends a new table's settling" (
+  opening: Opening,
+  touches: Touches,
+) {
+  set_time_limit(5m)
+  tab = open_page()
+  match opening {
+    :first_table => {}
+    :pattern(pattern) => tab.click(pattern.label)
+    :ripples => tab.click("Ripples")
+    :whirlpools => tab.click("Whirlpools")
+  }
+
+  for touch in touches {
+    wait(1500ms)
+    match touch {
+      :hover => tab.press_in(stage, "right")
+      :press => tab.press_in(stage, "space")
+      :put_away => tab.press_in(stage, "escape")
+      :storm => tab.click("Storm")
+      :conformity(percent) => tab.type("Conformity", "{percent}")
+      :stubbornness(percent) => tab.type("Stubbornness", "{percent}")
+    }
+  }
+
+  wait(2m)
+  expect shown(tab) == ("", 0)
 }
