@@ -45,9 +45,22 @@ degrees.
 
 **Every bird belongs to exactly one flock, even if it's alone.** That's proved.
 
+**A new table's settling is never a cascade.** A table is new when the page opens, and whenever a
+pattern, an experiment or "New table" lays one. It's settling until its birds have first all come to
+rest, or until the planet's field is changed by its slider or by a reversal, whichever comes first.
+Nothing else ends the settling: not a magnet, a storm, the birds' temper, or the field that an
+experiment starts with. The birds are at rest once none has turned faster than about 0.3° a second
+for two seconds, so a pause between two flurries isn't rest.
+
+- Proved: no cascade is recorded while a table is settling, and a burst that begins then isn't
+  recorded even if it ends afterward. Every burst that begins afterward is followed from its first
+  step.
+- Only tested: when the settling ends, where one burst ends and the next begins, and how many birds
+  a burst flipped.
+
 What the page draws is only tested. Page tests read back the birds, the flocks' ground and borders,
-the figures, the chart and the close-up. Finding whirlpools and counting cascades are only tested
-too. The tests turn the chimes on, but nothing checks how they sound.
+the figures, the chart and the close-up. Finding whirlpools is only tested too. The tests turn the
+chimes on, but nothing checks how they sound.
 
 ## Where the brief was silent
 
@@ -59,7 +72,8 @@ too. The tests turn the chimes on, but nothing checks how they sound.
 - **A flock has a leader,** because a chain of small turns could otherwise join birds that face
   opposite ways. So two neighbors that agree can still fall on either side of a border.
 - **A cascade** is a burst of flapping in which at least five birds turn by more than 90°. A burst
-  that a pressed magnet or a storm takes part in isn't counted, and nor is a new table's settling.
+  that a pressed magnet or a storm takes part in isn't counted, and nor is one that begins while a
+  new table is settling.
 - **A reversal** slows almost to a stop while birds are flipping, which keeps its steps upright.
 
 ## The code

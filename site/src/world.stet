@@ -22,7 +22,8 @@ const first_pattern = Pattern.triangles
 // A hidden tab gets no frames, so a longer gap than this counts as this.
 const longest_frame_seconds = 0.1
 
-// The loop stops once no bird has turned faster than this for a while, and starts again at a touch.
+// The birds are at rest once none has turned faster than this for a while. The loop then stops, and
+// starts again at a touch.
 const resting_spin = 0.005
 const steps_until_rest = 240
 
@@ -33,7 +34,11 @@ pub var forces = Forces {}
 pub var reversal: Reversal? = none
 pub var trace = Trace()
 pub var cascades = Cascades()
+
+// Both count the steps since a bird last moved. A touch also restarts `calm_steps`, which keeps the
+// loop going, but it doesn't put off the birds' rest unless it moves them.
 var calm_steps = 0
+var still_steps = 0
 
 live neighbors = @top.layout.neighbors()
 pub live bearings = @top.bearings()
@@ -50,6 +55,12 @@ pub fn set_stubbornness(share: F64) { @forces.stubbornness = share }
 // Taking hold of the planet's slider takes over from a reversal.
 pub fn set_planet(strength: F64) {
   @reversal = none
+  change_planet(strength)
+}
+
+// The field that a table starts with isn't a change, so that's set directly.
+fn change_planet(strength: F64) {
+  if strength != @forces.planet { @cascades.end_settling() }
   @forces.planet = strength
 }
 
@@ -86,13 +97,10 @@ fn lay_table() {
   @top = Tabletop(Layout(@pattern, @seed), @seed)
   @reversal = none
   @forces.planet = 0.0
-  clear_chart()
-  @calm_steps = 0
-}
-
-fn clear_chart() {
   @trace = Trace()
   @cascades = Cascades()
+  @calm_steps = 0
+  @still_steps = 0
 }
 
 pub fn raise_storm() { @forces.storm = Storm(F64(Random.below(1000))) }
@@ -116,6 +124,10 @@ task animate {
       seconds_due -= step_seconds
       step()
     }
+
+    // The loop can only stop between frames, so rest is judged here too. Birds that stir again
+    // within the frame keep it going, and had only paused.
+    if @still_steps >= steps_until_rest { @cascades.end_settling() }
   }
 }
 
@@ -128,13 +140,20 @@ fn step() {
   is_forced = @forces.magnet.strength > Hold.high.strength or @forces.storm.is_raging()
   if is_forced { @cascades.ignore_this_burst() }
   @cascades.watch(@top, @reading)
-  @calm_steps = if @top.fastest_spin() < resting_spin { @calm_steps + 1 } else { 0 }
+  is_still = @top.fastest_spin() < resting_spin
+  @calm_steps = if is_still { @calm_steps + 1 } else { 0 }
+  @still_steps = if is_still { @still_steps + 1 } else { 0 }
 }
 
 fn advance_reversal() {
   current = @reversal else return
-  @reversal = current.advance(edit @forces.planet, @top.flapping_count())
+  var planet = @forces.planet
+  @reversal = current.advance(edit planet, @top.flapping_count())
+  change_planet(planet)
 
   // The loop gets a clean sheet.
-  if current.leg == :winding_up { clear_chart() }
+  if current.leg == :winding_up {
+    @trace = Trace()
+    @cascades.clear()
+  }
 }

@@ -14,25 +14,66 @@ const most_remembered = 16
 // `middle` is halfway along the cascade's step on the chart.
 pub data Cascade { birds: Int, middle: Reading }
 
-// A burst that someone forced, with a pressed magnet or a storm, has no start and isn't counted.
+// A burst has no start, and isn't counted, if it began while the table was settling, or if someone
+// forced it with a pressed magnet or a storm.
 data Burst { start: Start?, quiet_steps: Int = 0 }
 data Start { bearings: List<Bearing>, reading: Reading }
 
-pub type Cascades { pub readonly recent: List<Cascade>, pub readonly biggest: Int, burst: Burst? }
+pub type Cascades {
+  pub readonly recent: List<Cascade> = [],
+  pub readonly biggest: Int = 0,
+  // A clean chart begins in mid-burst, so that a flurry that's under way isn't counted in part.
+  burst: Burst? = Burst { start: none },
+  is_settling: Bool,
+}
+  // A table that's settling shows no cascade, and has none on the way.
+  claim if @is_settling {
+    @recent.is_empty() and @biggest == 0 and @burst?.start is none
+  }
 
-// The flurry in which new birds settle isn't a cascade.
+// This is for a new table, which is settling.
 pub fn Cascades.new() -> Cascades {
-  Cascades { recent: [], biggest: 0, burst: Burst { start: none } }
+  claim result.is_settling
+
+  Cascades { is_settling: true }
+}
+
+pub fn Cascades.end_settling(edit self) {
+  // A burst that's under way stays as it is, and the very next one can count.
+  claim identical(self, Cascades { ..old self, is_settling: false })
+
+  @is_settling = false
+}
+
+// Forgets the cascades of a table that stays.
+pub fn Cascades.clear(edit self) {
+  claim @is_settling == old @is_settling
+
+  self = Cascades { is_settling: @is_settling }
 }
 
 pub fn Cascades.ignore_this_burst(edit self) { @burst = Burst { start: none } }
 
 // Call this after each step.
 pub fn Cascades.watch(edit self, top: Tabletop, reading: Reading) {
+  // No lull between bursts ends the settling.
+  claim @is_settling == old @is_settling
+
+  // A burst that began while the table was settling is never a cascade, even if it ends afterward.
+  claim if old @burst is some(under_way) and under_way.start is none {
+    @burst?.start is none and identical(@recent, old @recent) and @biggest == old @biggest
+  }
+
+  // Every burst that begins afterward is followed from its first step.
+  claim if not @is_settling and old @burst is none and top.flapping_count() > 0 {
+    @burst?.start is some(start) and start.bearings == top.bearings()
+  }
+
   is_busy = top.flapping_count() > 0
   edit burst = @burst else {
     if is_busy {
-      @burst = Burst { start: Start { bearings: top.bearings(), reading } }
+      start = if @is_settling { none } else { Start { bearings: top.bearings(), reading } }
+      @burst = Burst { start }
     }
 
     return
@@ -48,6 +89,8 @@ pub fn Cascades.watch(edit self, top: Tabletop, reading: Reading) {
 }
 
 fn Cascades.remember(edit self, cascade: Cascade) {
+  proved require not @is_settling
+
   if cascade.birds < fewest_birds { return }
   @biggest = max(@biggest, cascade.birds)
   @recent.push(cascade)

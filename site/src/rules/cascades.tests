@@ -10,14 +10,36 @@ fn Bench.run(edit self, planet: F64, steps: Int) {
   }
 }
 
+fn new_table() -> Bench {
+  Bench { top: Tabletop(Layout(:squares, 1), 1), cascades: Cascades() }
+}
+
 fn facing_north() -> Bench {
-  var bench = Bench { top: Tabletop(Layout(:squares, 1), 1), cascades: Cascades() }
+  var bench = new_table()
   bench.run(1.0, 600)
+  bench.cascades.end_settling()
   bench
 }
 
 test "new birds that settle down aren't a cascade" {
   expect facing_north().cascades.recent.is_empty()
+}
+
+test "a burst counts in full if the settling ends just before it, and not at all if just after" {
+  (steps_late, expected) = each((0, 300), (1, 0))
+  var probe = facing_north(), steps_before_burst = 0
+  loop {
+    probe.run(-1.0, 1)
+    if probe.top.flapping_count() > 0 { break }
+    steps_before_burst += 1
+  }
+
+  var bench = new_table()
+  bench.run(1.0, 600)
+  bench.run(-1.0, steps_before_burst + steps_late)
+  bench.cascades.end_settling()
+  bench.run(-1.0, 900)
+  expect bench.cascades.biggest == expected
 }
 
 test "a sudden reversal is one cascade, of every bird that turned round" {
@@ -40,6 +62,7 @@ test "a burst that was forced partway through isn't counted" {
 
 test "tiny cascades are left out, and the biggest outlasts the list of recent ones" {
   var cascades = Cascades()
+  cascades.end_settling()
   middle = Reading { planet: 0.0, northward: 0.0 }
   for birds in reverse 1..=30 { cascades.remember(Cascade { birds, middle }) }
   expect cascades.biggest == 30

@@ -60,6 +60,9 @@ test "each bird stands on one flock's ground, among birds that agree, and the ce
 test "a storm or a pressed magnet isn't a cascade, but a flip by the planet is" {
   set_time_limit(2m)
   tab = open_table()
+
+  // Until the birds have come to rest, nothing would be counted anyway.
+  wait(15s)
   tab.click("Storm")
   wait(4s)
   tab.press_in(stage, "space")
