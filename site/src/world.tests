@@ -1,4 +1,5 @@
 // When a new table's settling ends, and what's counted before and after that.
+import random
 import test_tabs { BrowserTab, css, wait }
 import ./reading { figure, open_page, point_at, stage }
 import ./rules/pattern { Pattern }
@@ -83,58 +84,52 @@ test "a reversal ends the settling" {
   expect shown(tab) == ("94 12 185 94 12 185", 185)
 }
 
-type Percent = Int where 0 <= it <= 100
-
 // Each press of "New table" gives other iron.
-type Presses = Int where 0 <= it <= 5
-
-test "a new table that's left alone shows no cascade, whatever its pattern, iron and temper" (
-  pattern: Pattern,
-  presses: Presses,
-  conformity: Percent,
-  stubbornness: Percent,
-) {
-  set_time_limit(5m)
+fn left_alone(pattern: Pattern, presses: Int, conformity: Int, stubbornness: Int) -> BrowserTab {
   tab = open_page()
   tab.type("Conformity", "{conformity}")
   tab.type("Stubbornness", "{stubbornness}")
   tab.click(pattern.label)
   for _ in 0..presses { tab.click("New table") }
   wait(2m)
-  expect shown(tab) == ("", 0)
+  tab
 }
 
-type Opening = first_table | pattern(Pattern) | ripples | whirlpools
-type Touch = hover | press | put_away | storm | conformity(Percent) | stubbornness(Percent)
-
-// These come a second and a half apart, so they're over before any new table could come to rest.
-type Touches = List<Touch> where it.size <= 3
-
-test "no magnet, storm or change of temper ends a new table's settling" (
-  opening: Opening,
-  touches: Touches,
-) {
+// A run takes seconds, so this and the next draw from a few seeds in place of having parameters.
+test "a new table that's left alone shows no cascade, whatever its pattern, iron and temper" {
   set_time_limit(5m)
-  tab = open_page()
-  match opening {
-    :first_table => {}
-    :pattern(pattern) => tab.click(pattern.label)
-    :ripples => tab.click("Ripples")
-    :whirlpools => tab.click("Whirlpools")
-  }
+  chosen = each(Pattern.all)
+  var rng = random.new(100 * Int(chosen) + each(0..5))
+  expect shown(left_alone(chosen, rng.below(6), rng.below(101), rng.below(101))) == ("", 0)
+}
 
-  for touch in touches {
+test "no magnet, storm or change of temper ends a new table's settling" {
+  set_time_limit(5m)
+  var rng = random.new(each(0..25))
+  tab = open_page()
+
+  // Triangles is there already, so that keeps the table that the page opened with.
+  tables = Pattern.all.map(pattern => "{pattern.label}") + ["Ripples", "Whirlpools"]
+  tab.click(tables[rng.below(tables.size)])
+
+  // These are over before any new table could come to rest.
+  for _ in 0..3 {
     wait(1500ms)
-    match touch {
-      :hover => tab.press_in(stage, "right")
-      :press => tab.press_in(stage, "space")
-      :put_away => tab.press_in(stage, "escape")
-      :storm => tab.click("Storm")
-      :conformity(percent) => tab.type("Conformity", "{percent}")
-      :stubbornness(percent) => tab.type("Stubbornness", "{percent}")
+    match rng.below(6) {
+      0 => tab.press_in(stage, "right")
+      1 => tab.press_in(stage, "space")
+      2 => tab.press_in(stage, "escape")
+      3 => tab.click("Storm")
+      4 => tab.type("Conformity", "{rng.below(101)}")
+      else => tab.type("Stubbornness", "{rng.below(101)}")
     }
   }
 
   wait(2m)
   expect shown(tab) == ("", 0)
+}
+
+test "nearly true needles on squares, with no iron, settle without a cascade" {
+  set_time_limit(5m)
+  expect shown(left_alone(:squares, 2, 5, 0)) == ("", 0)
 }
