@@ -84,6 +84,94 @@ test "a reversal ends the settling" {
   expect shown(tab) == ("94 12 185 94 12 185", 185)
 }
 
+test "a reversal that's stopped while it winds up has still ended the settling" {
+  set_time_limit(2m)
+  tab = open_page()
+  tab.click("Squares")
+  tab.click("Reverse the planet")
+  wait(200ms)
+  tab.click("Stop reversing")
+  wait(4s)
+  expect shown(tab) == ("", 0)
+  tab.type("Stubbornness", "0")
+  wait(10s)
+  expect shown(tab).1 > 0
+}
+
+test "the planet's controls don't end the settling unless they change its field" {
+  set_time_limit(2m)
+  tab = open_page()
+  tab.click("Squares")
+  wait(1s)
+  if each(true, false) {
+    tab.fire_event("Planet's field", "input")
+  } else {
+    tab.double_click("Reverse the planet")
+  }
+
+  wait(20s)
+  expect tab.value("Planet's field") == "0"
+  expect shown(tab) == ("", 0)
+}
+
+test "the field that an experiment starts with doesn't end the settling, but rest under it does" {
+  set_time_limit(2m)
+  (pause, is_counted) = each((4s, false), (20s, true))
+  tab = open_page()
+  tab.click("Ripples")
+
+  // The iron catches many birds facing south, and they flip when it lets go.
+  tab.type("Stubbornness", "100")
+  wait(pause)
+  tab.type("Stubbornness", "0")
+  wait(20s)
+  expect (shown(tab).1 > 0) == is_counted
+}
+
+test "a storm or a pressed magnet doesn't end the settling, but the rest that follows does" {
+  set_time_limit(2m)
+  (pause, is_counted) = each((4s, false), (30s, true))
+  tab = open_page()
+  if each(true, false) { tab.click("Storm") } else { tab.press_in(stage, "space") }
+  wait(1s)
+  tab.press_in(stage, "escape")
+  wait(pause)
+  tab.type("Stubbornness", "0")
+  wait(20s)
+  expect (shown(tab).1 > 0) == is_counted
+}
+
+test "a touch that moves no bird doesn't put off their rest" {
+  set_time_limit(2m)
+  tab = open_page()
+  tab.click("Sunflower")
+  for _ in 0..10 {
+    for magnet in ["Shoo", "Lure"] {
+      wait(1s)
+      tab.click(magnet)
+    }
+  }
+
+  tab.type("Stubbornness", "0")
+  wait(20s)
+  expect shown(tab) == ("106", 106)
+}
+
+// After nine seconds these birds have been still for long enough, but they stir again before that
+// frame is over.
+test "a pause that's too short to stop the loop isn't rest" {
+  set_time_limit(2m)
+  (pause, is_counted) = each((10s, false), (1m, true))
+  tab = open_page()
+  tab.type("Conformity", "67")
+  tab.type("Stubbornness", "16")
+  tab.click("Honeycomb")
+  wait(pause)
+  tab.type("Conformity", "0")
+  wait(20s)
+  expect (shown(tab).1 > 0) == is_counted
+}
+
 // Each press of "New table" gives other iron.
 fn left_alone(pattern: Pattern, presses: Int, conformity: Int, stubbornness: Int) -> BrowserTab {
   tab = open_page()
