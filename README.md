@@ -53,10 +53,9 @@ experiment starts with. The birds are at rest once none has turned faster than a
 for two seconds, so a pause between two flurries isn't rest.
 
 - Proved: no cascade is recorded while a table is settling, and a burst that begins then isn't
-  recorded even if it ends afterward. Every burst that begins afterward is followed from its first
-  step.
-- Only tested: when the settling ends, where one burst ends and the next begins, and how many birds
-  a burst flipped.
+  recorded even if it ends afterward.
+- Only tested: when the settling ends, where one burst ends and the next begins, and that a later
+  cascade is counted, with the right number of birds.
 
 What the page draws is only tested. Page tests read back the birds, the flocks' ground and borders,
 the figures, the chart and the close-up. Finding whirlpools is only tested too. The tests turn the
