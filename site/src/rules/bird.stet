@@ -22,16 +22,41 @@ pub fn Bird.is_flapping(self) -> Bool { @spin.abs() > flapping_spin }
 
 // The bird after one more step in this field.
 pub fn Bird.turned_by(self, field: Vector) -> Bird {
+  // Its spin answers to the part of the field that points to its right, and to no other part.
+  spec pull = field.y * @heading.cos() - field.x * @heading.sin()
+  claim identical(result.spin, spin_after(@spin, pull))
+
+  // It turns at its new spin for a 120th of a second.
+  claim identical(result.heading, (@heading + result.spin * (1.0 / 120.0)).floor_mod(tau))
+
   spin = spin_after(@spin, @facing().cross(field))
   Bird { heading: (@heading + spin * step_seconds).floor_mod(tau), spin }
 }
 
 // `pull` is the part of the field that points to the bird's right.
 fn spin_after(spin: F64, pull: F64) -> F64 {
-  // A bird that's still starts to spin toward the side that the field is on, and never away.
-  claim if spin == 0.0 and 1e-9 <= pull <= 1e9 { result > 0.0 }
-  claim if spin == 0.0 and -1e9 <= pull <= -1e-9 { result < 0.0 }
+  // A bird spins toward the side that the field is on, unless it was already turning the other way.
+  claim if 0.0 <= spin <= 1e9 and 1e-9 <= pull <= 1e9 { result > 0.0 }
+  claim if -1e9 <= spin <= 0.0 and -1e9 <= pull <= -1e-9 { result < 0.0 }
   claim if spin == 0.0 and pull == 0.0 { result == 0.0 }
+
+  // A bird that's moving keeps 96.8% of its spin, and a pull of 1 adds 320 radians a second to that
+  // each second.
+  spec is_in_range = spin.abs() <= 1e4 and pull.abs() <= 1e4
+  claim if is_in_range {
+    (result - (0.968 * spin + 320.0 * pull / 120.0)).abs() <= 1e-9
+  }
+
+  // Without a pull to the side that it's turning to, it always slows down.
+  claim if is_in_range and spin >= 1e-9 and pull <= 0.0 { result < spin }
+  claim if is_in_range and spin <= -1e-9 and pull >= 0.0 { result > spin }
+
+  // Only a pull to the other side can stop it, or turn it back.
+  claim if is_in_range and spin >= 1e-9 and pull >= 0.0 { result > 0.0 }
+  claim if is_in_range and spin <= -1e-9 and pull <= 0.0 { result < 0.0 }
+
+  // No pull of up to 100 times the planet's strength makes it spin out of control.
+  claim if spin.abs() <= 1e4 and pull.abs() <= 100.0 { result.abs() <= 1e4 }
 
   spin * spin_kept + pull * responsiveness
 }

@@ -23,7 +23,13 @@ pub data Forces {
 
 pub data Field { planet: Vector, magnet: Vector, neighbors: Vector, iron: Vector }
 
-pub fn Field.combined(self) -> Vector { @planet + @magnet + @neighbors + @iron }
+pub fn Field.combined(self) -> Vector {
+  // Each of the four parts counts once, and in full.
+  claim identical(result.x, @planet.x + @magnet.x + @neighbors.x + @iron.x)
+  claim identical(result.y, @planet.y + @magnet.y + @neighbors.y + @iron.y)
+
+  @planet + @magnet + @neighbors + @iron
+}
 
 // The field at `pin`, on which `bird` stands. The pin's links are positions in `birds`.
 pub fn Field.at(pin: Pin, bird: Bird, birds: [Bird], forces: Forces) -> Field {
@@ -33,6 +39,15 @@ pub fn Field.at(pin: Pin, bird: Bird, birds: [Bird], forces: Forces) -> Field {
     neighbors: from_neighbors(pin, birds, forces.conformity),
     iron: from_iron(pin, bird, forces.stubbornness),
   }
+}
+
+// Each part is in its own place, and is worked out for this pin and no other.
+pub spec fn is_field_at(field: Field, pin: Pin, bird: Bird, birds: [Bird], forces: Forces) -> Bool {
+  gust = forces.storm.field_at(pin.place)
+  identical(field.planet, Vector { x: forces.planet + gust.x, y: 0.0 + gust.y })
+    and identical(field.magnet, forces.magnet.field_at(pin.place))
+    and identical(field.neighbors, from_neighbors(pin, birds, forces.conformity))
+    and identical(field.iron, from_iron(pin, bird, forces.stubbornness))
 }
 
 // A real needle's field runs with it ahead and behind, and against it, half as strongly, at its

@@ -3,7 +3,7 @@ import math { tau }
 import random
 import ./bearing { Bearing, from_radians }
 import ./bird { Bird }
-import ./field { Field, Forces }
+import ./field { Field, Forces, is_field_at }
 import ./layout { Layout }
 
 // Bird number n stands on pin number n. Other files can't write either field, and only `step`
@@ -21,6 +21,10 @@ pub fn Tabletop.new(take layout: Layout, seed: Int) -> Tabletop {
 }
 
 pub fn Tabletop.field_at(self, pin: Int, forces: Forces) -> Field {
+  // Every part is taken at this pin: at its place, from its neighbors, and from its own iron as its
+  // own bird magnetizes it.
+  claim is_field_at(result, @layout.pins[pin], @birds[pin], @birds, forces)
+
   Field.at(@layout.pins[pin], @birds[pin], @birds, forces)
 }
 
@@ -33,8 +37,20 @@ pub fn Tabletop.step(edit self, forces: Forces) {
     identical(@birds[pin], bird.turned_by((old self).field_at(pin, forces).combined()))
   }
 
+  // No bird is ever set spinning away from the sum of the four fields at its pin.
+  claim every pin, bird in old @birds { heeds(bird, @birds[pin], (old self).field_at(pin, forces)) }
+
   @birds =
     List.filled_by(@birds.size, pin => @birds[pin].turned_by(@field_at(pin, forces).combined()))
+}
+
+// A bird that's pulled to one side, and wasn't turning to the other, is now turning to that side.
+spec fn heeds(before: Bird, after: Bird, field: Field) -> Bool {
+  north = field.planet.x + field.magnet.x + field.neighbors.x + field.iron.x
+  east = field.planet.y + field.magnet.y + field.neighbors.y + field.iron.y
+  to_right = east * before.heading.cos() - north * before.heading.sin()
+  (if 1e-9 <= to_right <= 1e4 and 0.0 <= before.spin <= 1e4 { after.spin > 0.0 })
+    and (if -1e4 <= to_right <= -1e-9 and -1e4 <= before.spin <= 0.0 { after.spin < 0.0 })
 }
 
 pub fn Tabletop.bearings(self) -> List<Bearing> { @birds.map(bird => from_radians(bird.heading)) }

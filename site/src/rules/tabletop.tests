@@ -1,7 +1,8 @@
 import math { pi }
 import ./bird { step_seconds }
+import ./layout { Pin }
 import ./magnet { Kind, Magnet }
-import ./pattern { Pattern }
+import ./pattern { Pattern, random_place }
 import ./storm { Storm }
 import ./vector { Vector }
 
@@ -64,4 +65,46 @@ test "northward is the average of how far north each bird faces" {
   layout = Layout { pins: Layout(:squares, 1).pins[..4] }
   birds = [0.0, 0.0, pi / 2.0, pi].map(heading => Bird { heading })
   expect Tabletop { layout, birds }.northward().is_near(0.25, 1e-9)
+}
+
+// The sideways pull on a bird, worked out from angles alone, where the code adds up vectors.
+fn plain_pull(pin: Pin, heading: F64, top: Tabletop, forces: Forces) -> F64 {
+  var pull = -forces.planet * heading.sin()
+  for outside in [forces.magnet.field_at(pin.place), forces.storm.field_at(pin.place)] {
+    pull += outside.length() * (outside.angle() - heading).sin()
+  }
+
+  for link in pin.links {
+    line = (top.layout.pins[link.neighbor].place - pin.place).angle()
+    (own, other) = (heading - line, top.birds[link.neighbor].heading - line)
+    sideways = -0.5 * (1.0 - forces.conformity) + forces.conformity
+    pull += 0.3 * link.weight * (sideways * other.sin() * own.cos() - other.cos() * own.sin())
+  }
+
+  off_grain = heading - pin.grain.axis.angle()
+  pull - 1.6 * forces.stubbornness * pin.grain.strength * (2.0 * off_grain).sin()
+}
+
+test "every bird turns as a plain model says" (seed: u32, pattern: Pattern, kind: Kind) {
+  var rng = random.new(seed)
+  forces = Forces {
+    planet: 2.0 * rng.float() - 1.0,
+    storm: if rng.below(2) == 0 { Storm.calm() } else { Storm(rng.float()) },
+    magnet: Magnet { kind, place: random_place(edit rng), strength: rng.float() },
+    conformity: rng.float(),
+    stubbornness: rng.float(),
+  }
+
+  var top = Tabletop(Layout(pattern, seed), seed)
+  for _ in 0..3 {
+    before = copy top
+    top.step(forces)
+    for i, was in before.birds {
+      pull = plain_pull(before.layout.pins[i], was.heading, before, forces)
+      spin = 0.968 * was.spin + pull * 320.0 / 120.0
+      expect top.birds[i].spin.is_near(spin, 1e-9)
+      expect top.birds[i].facing().distance_to(Vector.toward(was.heading + spin / 120.0)) < 1e-9
+      expect 0.0 <= top.birds[i].heading < tau
+    }
+  }
 }
