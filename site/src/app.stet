@@ -1,3 +1,5 @@
+import ./rules/tabletop { Tabletop }
+import ./world
 import ./views/census { Census }
 import ./views/closeup { Closeup }
 import ./views/corners { Corners }
@@ -6,6 +8,9 @@ import ./views/magnets { MagnetPicker }
 import ./views/planet { Planet }
 import ./views/settings { PinPicker, Temper }
 import ./views/stage { Stage }
+
+// Only the frame loop turns the birds.
+claim never uses Tabletop.step except [world.animate]
 
 view Page() {
   <main class="room dark">

@@ -6,18 +6,50 @@ import ./bird { Bird }
 import ./field { Field, Forces, is_field_at }
 import ./layout { Layout }
 
-// Bird number n stands on pin number n. Other files can't write either field, and only `step`
-// changes one.
-pub type Tabletop { pub readonly layout: Layout, pub readonly birds: List<Bird> }
+// Bird number n stands on pin number n.
+pub type Tabletop {
+  pub readonly layout: Layout,
+  pub readonly birds: List<Bird>,
+  origin: ProofOnly<Origin>,
+}
   claim @birds.size == @layout.pins.size
+  // No function can set a bird as it likes, even one that's added to this file later. Every table
+  // is either new, or just as a step leaves it.
+  claim comes_from(@origin, @layout, @birds)
+  // The only way that a method can change a table is by one step, on the same pins.
+  claim every method {
+    identical(@layout, old @layout)
+      and @origin is :stepped(before, _)
+      and identical(before, old @birds)
+  }
 
-// The birds start out facing every which way.
+// Only the proof keeps this.
+type Origin = laid(seed: Int) | stepped(before: List<Bird>, forces: Forces)
+
+spec fn comes_from(origin: Origin, layout: Layout, birds: [Bird]) -> Bool {
+  match origin {
+    :laid(seed) => identical(birds, new_birds(layout.pins.size, seed)[..])
+    :stepped(before, forces) => before.size == birds.size == layout.pins.size
+      and every pin, bird in before {
+        identical(
+          birds[pin],
+          bird.turned_by(Field.at(layout.pins[pin], bird, before, forces).combined()),
+        )
+      }
+  }
+}
+
 pub fn Tabletop.new(take layout: Layout, seed: Int) -> Tabletop {
   claim identical(result.layout, layout)
 
+  birds = new_birds(layout.pins.size, seed)
+  Tabletop { layout, birds, origin: proof_only(:laid(seed)) }
+}
+
+// The birds start out facing every which way.
+fn new_birds(count: Size, seed: Int) -> List<Bird> {
   var rng = random.new(seed)
-  birds = List.filled_by(layout.pins.size, _ => Bird { heading: tau * rng.float() })
-  Tabletop { layout, birds }
+  List.filled_by(count, _ => Bird { heading: tau * rng.float() })
 }
 
 pub fn Tabletop.field_at(self, pin: Int, forces: Forces) -> Field {
@@ -40,8 +72,10 @@ pub fn Tabletop.step(edit self, forces: Forces) {
   // No bird is ever set spinning away from the sum of the four fields at its pin.
   claim every pin, bird in old @birds { heeds(bird, @birds[pin], (old self).field_at(pin, forces)) }
 
-  @birds =
+  turned =
     List.filled_by(@birds.size, pin => @birds[pin].turned_by(@field_at(pin, forces).combined()))
+  @origin = proof_only(:stepped(@birds, forces))
+  @birds = turned
 }
 
 // A bird that's pulled to one side, and wasn't turning to the other, is now turning to that side.

@@ -64,7 +64,7 @@ test "the strongest forces and a storm can't make the birds spin out of control"
 test "northward is the average of how far north each bird faces" {
   layout = Layout { pins: Layout(:squares, 1).pins[..4] }
   birds = [0.0, 0.0, pi / 2.0, pi].map(heading => Bird { heading })
-  expect Tabletop { layout, birds }.northward().is_near(0.25, 1e-9)
+  expect Tabletop { layout, birds, origin: proof_only(:laid(1)) }.northward().is_near(0.25, 1e-9)
 }
 
 // The sideways pull on a bird, worked out from angles alone, where the code adds up vectors.
