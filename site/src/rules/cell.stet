@@ -21,7 +21,17 @@ pub data Cell { sides: List<Side> }
 
 pub fn Side.length(self) -> F64 { @from.distance_to(@to) }
 
+pub fn Cell.borders(self, pin: Int) -> Bool {
+  claim result == any side in @sides { side.neighbor == pin }
+
+  @sides.any(side => side.neighbor == pin)
+}
+
 pub fn Cell.around(own: Int, pins: [Vector]) -> Cell {
+  claim every side in result.sides {
+    if side.neighbor is some(other) { 0 <= other < pins.size and other != own }
+  }
+
   var cell = whole_table()
   for other, pin in pins {
     if other != own and pin.distance_to(pins[own]) < reach {

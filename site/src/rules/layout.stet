@@ -26,14 +26,40 @@ pub data Layout { pins: List<Pin> }
 data Patch { middle: Vector, grain: Grain }
 
 pub fn Layout.new(pattern: Pattern, seed: Int) -> Layout {
+  // Whatever the seed, a bird's neighbors are other birds, and each has it as a neighbor too.
+  claim every own, pin in result.pins {
+    every link in pin.links {
+      0 <= link.neighbor < result.pins.size
+        and link.neighbor != own
+        and is_linked(result.pins[link.neighbor], own)
+    }
+  }
+
+  // Two birds whose cells each have a side on the other are always neighbors.
+  claim every own, pin in result.pins {
+    every other, rival in result.pins {
+      if pin.cell.borders(other) and rival.cell.borders(own) { is_linked(pin, other) }
+    }
+  }
+
   var rng = random.new(seed)
   patches = inlay(edit rng)
   places = pattern.pins(edit rng)
-  Layout { pins: List.filled_by(places.size, own => pin_at(own, places, patches)) }
+  cells = List.filled_by(places.size, own => Cell.around(own, places))
+  Layout { pins: List.filled_by(places.size, own => pin_at(own, places, cells, patches)) }
+}
+
+spec fn is_linked(pin: Pin, other: Int) -> Bool {
+  any link in pin.links { link.neighbor == other }
 }
 
 // For each pin, the numbers of its neighbors.
 pub fn Layout.neighbors(self) -> List<List<Int>> {
+  claim result.size == @pins.size
+  claim every own, pin in @pins {
+    every other: Int { result[own].has(other) == is_linked(pin, other) }
+  }
+
   @pins.map(pin => pin.links.map(link => link.neighbor))
 }
 
@@ -58,11 +84,14 @@ fn inlay(edit rng: Rng) -> List<Patch> {
   patches
 }
 
-fn pin_at(own: Int, places: [Vector], patches: [Patch]) -> Pin {
+fn pin_at(own: Int, places: [Vector], cells: [Cell], patches: [Patch]) -> Pin {
   place = places[own]
-  cell = Cell.around(own, places)
+  cell = cells[own]
   links = cell.sides.filter_map(side => {
     neighbor = try side.neighbor
+
+    // Where four cells all but meet at a point, one may keep a sliver that the other has dropped.
+    if not cells[neighbor].borders(own) { return none }
     offset = places[neighbor] - place
     Link { neighbor, toward: offset / offset.length(), weight: side.length() / offset.length() }
   })
