@@ -8,6 +8,12 @@ const compass_points: List<Text> = [
 ]
 
 pub fn from_radians(angle: F64) -> Bearing {
+  // A heading is rounded to the nearest degree, and one that rounds to 360 is north.
+  spec degrees = angle * 57.29577951308232
+  claim if 0.0 <= angle <= 6.2832 {
+    (F64(result) - degrees).abs() <= 0.500001 or (result == 0 and degrees >= 359.499999)
+  }
+
   angle.to_degrees().round().to_int_clamped().floor_mod(360)
 }
 

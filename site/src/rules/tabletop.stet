@@ -87,7 +87,12 @@ spec fn heeds(before: Bird, after: Bird, field: Field) -> Bool {
     and (if -1e4 <= to_right <= -1e-9 and -1e4 <= before.spin <= 0.0 { after.spin < 0.0 })
 }
 
-pub fn Tabletop.bearings(self) -> List<Bearing> { @birds.map(bird => from_radians(bird.heading)) }
+pub fn Tabletop.bearings(self) -> List<Bearing> {
+  claim result.size == @birds.size
+  claim every i, bird in @birds { result[i] == from_radians(bird.heading) }
+
+  @birds.map(bird => from_radians(bird.heading))
+}
 
 // This is 1 if every bird faces north, -1 if they all face south, and 0 if they cancel out.
 pub fn Tabletop.northward(self) -> F64 { @birds.sum(bird => bird.heading.cos()) / F64(@birds.size) }
