@@ -30,6 +30,9 @@ pub type Cascades {
   claim if @is_settling {
     @recent.is_empty() and @biggest == 0 and @burst?.start is none
   }
+  // The chart shows no number under five, and none that's bigger than "Biggest cascade".
+  claim every cascade in @recent { 5 <= cascade.birds <= @biggest }
+  claim @recent.size <= 16 and @recent.is_empty() == (@biggest == 0)
 
 // This is for a new table, which is settling.
 pub fn Cascades.new() -> Cascades {
@@ -48,11 +51,17 @@ pub fn Cascades.end_settling(edit self) {
 // Forgets the cascades of a table that stays.
 pub fn Cascades.clear(edit self) {
   claim @is_settling == old @is_settling
+  claim @recent.is_empty() and @burst is some(burst) and burst.start is none
 
   self = Cascades { is_settling: @is_settling }
 }
 
-pub fn Cascades.ignore_this_burst(edit self) { @burst = Burst { start: none } }
+pub fn Cascades.ignore_this_burst(edit self) {
+  claim @burst is some(burst) and burst.start is none
+  claim identical(self, Cascades { ..old self, burst: @burst })
+
+  @burst = Burst { start: none }
+}
 
 // Call this after each step.
 pub fn Cascades.watch(edit self, top: Tabletop, reading: Reading) {
@@ -68,6 +77,37 @@ pub fn Cascades.watch(edit self, top: Tabletop, reading: Reading) {
   claim if not @is_settling and old @burst is none and top.flapping_count() > 0 {
     @burst?.start is some(start) and start.bearings == top.bearings()
   }
+
+  // A burst ends at the twentieth step in a row at which no bird turns faster than 4 radians a
+  // second. Until then it keeps its start.
+  spec is_quiet = not any bird in top.birds { bird.spin.abs() > 4.0 }
+  spec is_ending = is_quiet and old @burst is some(under_way) and under_way.quiet_steps >= 19
+  claim (@burst is none) == (is_ending or (is_quiet and old @burst is none))
+  claim if @burst is some(now) {
+    if old @burst is some(before) {
+      identical(now.start, before.start)
+        and now.quiet_steps == if is_quiet { before.quiet_steps + 1 } else { 0 }
+    } else {
+      now.quiet_steps == 0
+    }
+  }
+
+  // A burst that was followed is recorded as it ends, if at least five birds flipped in it, and
+  // its number is just those birds. Nothing else is ever recorded.
+  spec flips = if is_ending and old @burst?.start is some(start) {
+    flips_between(start.bearings, top.bearings())
+  } else {
+    0
+  }
+
+  claim if flips >= 5 {
+    is_added(flips, old @recent, @recent) and @biggest == max(old @biggest, flips)
+  } else {
+    identical(@recent, old @recent) and @biggest == old @biggest
+  }
+
+  // No cascade has more birds than the table does.
+  claim @biggest <= max(old @biggest, top.birds.size)
 
   is_busy = top.flapping_count() > 0
   edit burst = @burst else {
@@ -98,6 +138,8 @@ fn Cascades.remember(edit self, cascade: Cascade) {
 }
 
 fn flipped(before: [Bearing], after: [Bearing]) -> Int {
+  claim result == flips_between(before, after)
+
   var count = 0
   for bird, bearing in before {
     if gap(bearing, after[bird]) > least_flip { count += 1 }
@@ -108,6 +150,20 @@ fn flipped(before: [Bearing], after: [Bearing]) -> Int {
 
 fn halfway(a: Reading, b: Reading) -> Reading {
   Reading { planet: (a.planet + b.planet) / 2.0, northward: (a.northward + b.northward) / 2.0 }
+}
+
+// How many birds are more than a quarter turn from where they were, whichever way round.
+spec fn flips_between(before: [Bearing], after: [Bearing]) -> Int {
+  range_list(0, before.size)
+    .count(bird => bird < after.size and 90 < (after[bird] - before[bird]).abs() < 270)
+}
+
+// The new cascade comes last. The others stay as they were, but for the oldest of a full list.
+spec fn is_added(birds: Int, before: [Cascade], after: [Cascade]) -> Bool {
+  kept = if before.size < 16 { before } else { before[1..] }
+  after.size == kept.size + 1
+    and identical(after[..kept.size], kept)
+    and after[kept.size].birds == birds
 }
 
 expect flipped([0, 0, 350, 10, 180], [90, 91, 20, 190, 0]) == 3
