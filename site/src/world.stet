@@ -1,5 +1,6 @@
 // The state of the table, and the loop that moves it.
 import ./input
+import ./rules/balance { is_balanced }
 import ./rules/bird { step_seconds }
 import ./rules/cascades { Cascades }
 import ./rules/experiment { Experiment }
@@ -9,6 +10,7 @@ import ./rules/hand { Hold, follow }
 import ./rules/layout { Layout }
 import ./rules/magnet { Kind }
 import ./rules/pattern { Pattern }
+import ./rules/rest { Rest }
 import ./rules/reversal { Reversal }
 import ./rules/storm { Storm }
 import ./rules/tabletop { Tabletop }
@@ -22,11 +24,6 @@ const first_pattern = Pattern.triangles
 // A hidden tab gets no frames, so a longer gap than this counts as this.
 const longest_frame_seconds = 0.1
 
-// The birds are at rest once none has turned faster than this for a while. The loop then stops, and
-// starts again at a touch.
-const resting_spin = 0.005
-const steps_until_rest = 240
-
 var seed = first_seed
 pub var pattern = first_pattern
 pub var top = Tabletop(Layout(first_pattern, first_seed), first_seed)
@@ -34,11 +31,18 @@ pub var forces = Forces {}
 pub var reversal: Reversal? = none
 pub var trace = Trace()
 pub var cascades = Cascades()
+var rest = Rest()
 
-// Both count the steps since a bird last moved. A touch also restarts `calm_steps`, which keeps the
-// loop going, but it doesn't put off the birds' rest unless it moves them.
-var calm_steps = 0
-var still_steps = 0
+// The loop never stops with a reversal, a storm or the magnet's glide still to finish.
+tested claim if not animate.running {
+  @reversal is none
+    and not @forces.storm.is_raging()
+    and @forces.magnet.place == input.hand.place
+    and @forces.magnet.strength == input.hand.hold.strength
+}
+
+// No control changes the birds or their fields without waking it.
+tested claim if not animate.running { is_balanced(@top, @forces) }
 
 live neighbors = @top.layout.neighbors()
 pub live bearings = @top.bearings()
@@ -67,7 +71,7 @@ fn change_planet(strength: F64) {
 pub fn toggle_reversal() {
   input.end_demo()
   @reversal = if @reversal is none { Reversal {} } else { none }
-  @calm_steps = 0
+  @rest.touch()
 }
 
 pub fn arrange(chosen: Pattern) {
@@ -99,8 +103,7 @@ fn lay_table() {
   @forces.planet = 0.0
   @trace = Trace()
   @cascades = Cascades()
-  @calm_steps = 0
-  @still_steps = 0
+  @rest = Rest()
 }
 
 pub fn raise_storm() { @forces.storm = Storm(F64(Random.below(1000))) }
@@ -108,11 +111,11 @@ pub fn raise_storm() { @forces.storm = Storm(F64(Random.below(1000))) }
 task wake {
   restart on @forces, input.hand
 
-  @calm_steps = 0
+  @rest.touch()
 }
 
 task animate {
-  run while @calm_steps < steps_until_rest
+  run while not @rest.is_asleep
 
   var last_frame = await Window.next_frame()
   var seconds_due = 0.0
@@ -125,9 +128,8 @@ task animate {
       step()
     }
 
-    // The loop can only stop between frames, so rest is judged here too. Birds that stir again
-    // within the frame keep it going, and had only paused.
-    if @still_steps >= steps_until_rest { @cascades.end_settling() }
+    @rest.judge(@top, @forces)
+    if @rest.has_rested { @cascades.end_settling() }
   }
 }
 
@@ -140,9 +142,7 @@ fn step() {
   is_forced = @forces.magnet.strength > Hold.high.strength or @forces.storm.is_raging()
   if is_forced { @cascades.ignore_this_burst() }
   @cascades.watch(@top, @reading)
-  is_still = @top.fastest_spin() < resting_spin
-  @calm_steps = if is_still { @calm_steps + 1 } else { 0 }
-  @still_steps = if is_still { @still_steps + 1 } else { 0 }
+  @rest.watch(@top)
 }
 
 fn advance_reversal() {

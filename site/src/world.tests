@@ -1,7 +1,7 @@
 // When a new table's settling ends, and what's counted before and after that.
 import random
 import test_tabs { BrowserTab, css, wait }
-import ./reading { figure, open_page, point_at, stage }
+import ./reading { birds, figure, open_page, point_at, stage }
 import ./rules/pattern { Pattern }
 
 with test_tabs
@@ -220,4 +220,33 @@ test "no magnet, storm or change of temper ends a new table's settling" {
 test "nearly true needles on squares, with no iron, settle without a cascade" {
   set_time_limit(5m)
   expect shown(left_alone(:squares, 2, 5, 0)) == ("", 0)
+}
+
+// These birds face so exactly north that they take some seconds to start falling.
+test "the loop doesn't stop on birds that are teetering against the planet" {
+  set_time_limit(2m)
+  tab = open_page()
+  tab.click("Ripples")
+  tab.type("Planet's field", "50")
+  wait(15s)
+  expect birds(tab).all(bird => bird.facing().x > 0.99)
+  tab.type("Planet's field", "-2")
+  wait(40s)
+  expect birds(tab).count(bird => bird.facing().x > -0.99) == 0
+}
+
+test "each control that changes a field wakes the loop" {
+  set_time_limit(2m)
+  tab = open_page()
+  wait(20s)
+  before = birds(tab)
+  match each(0..4) {
+    0 => tab.type("Conformity", "40")
+    1 => tab.type("Stubbornness", "10")
+    2 => tab.type("Planet's field", "30")
+    else => tab.click("Reverse the planet")
+  }
+
+  wait(1s)
+  expect birds(tab) != before
 }

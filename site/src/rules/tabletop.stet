@@ -97,6 +97,4 @@ pub fn Tabletop.bearings(self) -> List<Bearing> {
 // This is 1 if every bird faces north, -1 if they all face south, and 0 if they cancel out.
 pub fn Tabletop.northward(self) -> F64 { @birds.sum(bird => bird.heading.cos()) / F64(@birds.size) }
 
-pub fn Tabletop.fastest_spin(self) -> F64 { @birds.map(bird => bird.spin.abs()).max() else 0.0 }
-
 pub fn Tabletop.flapping_count(self) -> Size { @birds.count(bird => bird.is_flapping()) }

@@ -10,6 +10,8 @@ fn Tabletop.run(edit self, forces: Forces, seconds: F64) {
   for _ in 0..(seconds / step_seconds).to_int_clamped() { @step(forces) }
 }
 
+fn Tabletop.fastest_spin(self) -> F64 { @birds.map(bird => bird.spin.abs()).max() else 0.0 }
+
 fn settled(pattern: Pattern, forces: Forces) -> Tabletop {
   var top = Tabletop(Layout(pattern, 1), 1)
   top.run(forces, 12.0)
