@@ -27,12 +27,32 @@ North is to the right, so that the pigeons mostly stand upright. Nothing is save
 **Each bird turns according to the combined field at its own pin, and never leaves it.**
 
 - Proved: a step moves no pin, and leaves exactly one bird on each. It turns every bird by the
-  combined field at that bird's pin, as the field was before any bird moved. No other function can
-  change a table. Choosing a pattern lays a new table, with new birds.
-- Proved: a still bird that's pulled to one side starts to spin to that side, for any pull from a
-  billionth of the planet's strength to a billion times it. With no pull, it doesn't start.
-- Only tested: the formulas for the fields, for their sum and for the sideways pull, that a bird's
-  heading follows its spin, and that the birds settle along their fields.
+  combined field at that bird's pin, as the field was before any bird moved. That's the sum of all
+  four parts: the planet's and the magnet's at that pin's place, the neighbors' and the iron's.
+- Proved: a bird's spin answers only to the sideways part of that field, and its heading moves by
+  its spin. A bird that's pulled to one side spins to that side, unless it was already turning the
+  other way. A moving bird slows down unless it's pulled onward, and only a pull the other way can
+  turn it back. With no pull, a still bird doesn't start. What's said of spinning covers spins and
+  pulls from a billionth to 10,000, in radians a second and in the planet's full strength.
+- Proved: every table is either newly laid, or just as a step leaves it, and a table's methods can
+  change it only by one step on the same pins. That binds functions that are added later too. The
+  compiler checks that only the frame loop takes a step. Nothing stops the page from replacing a
+  whole table, which is how choosing a pattern lays a new one, with new birds.
+- Only tested: the formula for each of the four parts, and that the birds settle along their fields.
+  The neighbors' and the iron's are compared with a plain model, on drawn tables.
+
+**The frame loop stops only when the birds would have stayed still.** The birds are at rest once
+none has turned faster than about 0.3° a second for two seconds, and they're also balanced: none has
+a tenth of a degree left to turn, and they aren't teetering against the field. So a pause between
+two flurries isn't rest, and nor is a slow creep.
+
+- Proved: the loop is told to stop just when the birds have been that slow for two seconds without a
+  touch, and pass the check for balance under the forces of that moment.
+- Only tested: the check for balance itself, which is an estimate. Tests run on for a minute after
+  the loop would have stopped, and no bird may turn by a quarter of a degree. A fainter drift, which
+  would take many minutes to show, can be missed.
+- Only tested: that the page obeys, and that each control wakes it. Whenever the loop is stopped in
+  a page test, the birds have to be balanced, with no reversal, storm or magnet still on the move.
 
 **Neighbors share a flock only when their headings nearly agree.** Headings are compared in whole
 degrees.
@@ -41,7 +61,12 @@ degrees.
   flock is all in one piece, joined from neighbor to neighbor.
 - Proved: a flock leaves out a neighbor that agrees with its leader only if another flock has
   already taken that bird.
-- Only tested: finding who neighbors whom, and rounding the headings.
+- Proved: each bird's own heading is rounded to the nearest degree, if it's from 0° to 360°. That
+  headings stay in that range is only tested.
+- Proved: whatever the seed, a bird's neighbors are other birds that have it as a neighbor too. Two
+  birds whose cells each have a side on the other are always neighbors.
+- Only tested: the cells' shapes, and so who neighbors whom. They're compared with a plain model in
+  every pattern, and on scatters from drawn seeds.
 
 **Every bird belongs to exactly one flock, even if it's alone.** That's proved.
 
@@ -49,17 +74,31 @@ degrees.
 pattern, an experiment or "New table" lays one. It's settling until its birds have first all come to
 rest, or until the planet's field is changed by its slider or by a reversal, whichever comes first.
 Nothing else ends the settling: not a magnet, a storm, the birds' temper, or the field that an
-experiment starts with. The birds are at rest once none has turned faster than about 0.3° a second
-for two seconds, so a pause between two flurries isn't rest.
+experiment starts with.
 
 - Proved: no cascade is recorded while a table is settling, and a burst that begins then isn't
   recorded even if it ends afterward.
-- Only tested: when the settling ends, where one burst ends and the next begins, and that a later
-  cascade is counted, with the right number of birds.
+- Proved: the birds' first rest is judged as it is for the loop, except that a touch doesn't put it
+  off.
+- Only tested: that the page ends the settling at that rest or at a change of the planet's field,
+  and at nothing else.
 
-What the page draws is only tested. Page tests read back the birds, the flocks' ground and borders,
-the figures, the chart and the close-up. Finding whirlpools is only tested too. The tests turn the
-chimes on, but nothing checks how they sound.
+**A cascade's number is the birds that flipped in it.**
+
+- Proved: a burst begins at a step where some bird turns faster than 4 radians a second, and ends at
+  the twentieth step in a row where none does. Unless it began during the settling or the page has
+  set it aside, it's recorded as it ends if at least five birds are then more than 90° from where
+  they were at its first step. Its number is exactly those birds, and no other step records one.
+- Proved: the latest 16 are kept for the chart, and none of them is bigger than "Biggest cascade".
+- Only tested: that the page sets aside the bursts that a pressed magnet or a storm takes part in,
+  and where a number stands on the chart.
+
+The proofs are about calls that return, and don't rule out a panic. They stop at site/src/rules/, so
+that the page gives those rules the right birds and forces is only tested.
+
+What the page draws is only tested too. Page tests read back the birds, the flocks' ground and
+borders, the figures, the chart and the close-up. Finding whirlpools is only tested. The tests turn
+the chimes on, but nothing checks how they sound.
 
 ## Where the brief was silent
 
@@ -78,7 +117,7 @@ chimes on, but nothing checks how they sound.
 ## The code
 
 - site/src/rules/ has the physics and the flocks, with no vars or views. Start at tabletop.stet and
-  flocks.stet.
+  flocks.stet. rest.stet and balance.stet decide when the loop stops.
 - site/src/world.stet has the state and the frame loop, input.stet has the pointer and the keys, and
   chimes.stet has the sound.
 - site/src/views/ has the drawings and the panels.
