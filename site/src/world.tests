@@ -235,6 +235,21 @@ test "the loop doesn't stop on birds that are teetering against the planet" {
   expect birds(tab).count(bird => bird.facing().x > -0.99) == 0
 }
 
+// The slider keeps the loop going, so the birds line up with the planet to the last digit.
+test "free birds follow the planet south, however long it has held them north" {
+  set_time_limit(2m)
+  tab = open_page()
+  tab.click("Ripples")
+  for notch in 1..=25 {
+    tab.type("Planet's field", "{4 * notch}")
+    wait(1s)
+  }
+
+  tab.type("Planet's field", "-100")
+  wait(10s)
+  expect birds(tab).count(bird => bird.facing().x > -0.99) == 0
+}
+
 test "each control that changes a field wakes the loop" {
   set_time_limit(2m)
   tab = open_page()
