@@ -74,3 +74,23 @@ test "the loop stops within twenty seconds on the usual birds, and on copycats w
   var top = Tabletop(Layout(each(Pattern.all), 1), 1)
   expect run_until_asleep(edit top, forces) < 20.0
 }
+
+// Each way that a person can hold the birds: the planet at either end, or a magnet in the middle.
+fn holds(temper: Forces) -> List<Forces> {
+  [1.0, -1.0].map(planet => Forces { ..temper, planet })
+    + Kind.all.map(kind => Forces { ..temper, magnet: Magnet { kind, strength: 1.0 } })
+}
+
+// Copycats with no iron can line up perfectly, and so they're the likeliest to be left teetering.
+test "birds always find a new balance, however exactly they had settled in another field" {
+  set_time_limit(5m)
+  all = holds(Forces { conformity: 1.0, stubbornness: 0.0 })
+  first = all[each(0..6)]
+  var settled = Tabletop(Layout(each(Pattern.all), 1), 1)
+  for _ in 0..120 * 30 { settled.step(first) }
+
+  for second in all.filter(forces => forces != first) {
+    var top = copy settled
+    expect run_until_asleep(edit top, second) < 60.0
+  }
+}
