@@ -107,6 +107,8 @@ the chimes on, but nothing checks how they sound.
   real needle's, and at 100% a bird simply copies them. This is a toy, and not an exact model.
 - **The tabletop has patches of iron,** whose field holds a bird along their grain. That's what
   makes a patch stubborn. At 0% stubbornness the iron is gone.
+- **The planet's field leans east** by less than a thousandth of a degree, whether it points north
+  or south. So birds that have lined up perfectly with one still topple in the other.
 - **A flock has a leader,** because a chain of small turns could otherwise join birds that face
   opposite ways. So two neighbors that agree can still fall on either side of a border.
 - **A cascade** is a burst of flapping in which at least five birds turn by more than 90°. A burst

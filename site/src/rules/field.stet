@@ -8,6 +8,11 @@ import ./vector { Vector }
 const neighbor_strength = 0.3
 const iron_strength = 3.2
 
+// The planet's field leans east by this many radians, whether it points north or south. That's too
+// little to see. If the two were exact opposites, birds that had lined up with one could stay
+// balanced against the other for good.
+const planet_lean = 1e-5
+
 // All that a person can change about the field.
 pub data Forces {
   // This runs from -1, where the planet's field points south, to 1 where it points north.
@@ -34,7 +39,7 @@ pub fn Field.combined(self) -> Vector {
 // The field at `pin`, on which `bird` stands. The pin's links are positions in `birds`.
 pub fn Field.at(pin: Pin, bird: Bird, birds: [Bird], forces: Forces) -> Field {
   Field {
-    planet: Vector { x: forces.planet } + forces.storm.field_at(pin.place),
+    planet: from_planet(forces.planet) + forces.storm.field_at(pin.place),
     magnet: forces.magnet.field_at(pin.place),
     neighbors: from_neighbors(pin, birds, forces.conformity),
     iron: from_iron(pin, bird, forces.stubbornness),
@@ -44,11 +49,14 @@ pub fn Field.at(pin: Pin, bird: Bird, birds: [Bird], forces: Forces) -> Field {
 // Each part is in its own place, and is worked out for this pin and no other.
 pub spec fn is_field_at(field: Field, pin: Pin, bird: Bird, birds: [Bird], forces: Forces) -> Bool {
   gust = forces.storm.field_at(pin.place)
-  identical(field.planet, Vector { x: forces.planet + gust.x, y: 0.0 + gust.y })
+  lean = forces.planet.abs() * 1e-5
+  identical(field.planet, Vector { x: forces.planet + gust.x, y: lean + gust.y })
     and identical(field.magnet, forces.magnet.field_at(pin.place))
     and identical(field.neighbors, from_neighbors(pin, birds, forces.conformity))
     and identical(field.iron, from_iron(pin, bird, forces.stubbornness))
 }
+
+fn from_planet(strength: F64) -> Vector { Vector { x: strength, y: strength.abs() * planet_lean } }
 
 // A real needle's field runs with it ahead and behind, and against it, half as strongly, at its
 // sides. Conformity turns that sideways part around.

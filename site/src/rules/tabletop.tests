@@ -71,7 +71,7 @@ test "northward is the average of how far north each bird faces" {
 
 // The sideways pull on a bird, worked out from angles alone, where the code adds up vectors.
 fn plain_pull(pin: Pin, heading: F64, top: Tabletop, forces: Forces) -> F64 {
-  var pull = -forces.planet * heading.sin()
+  var pull = 1e-5 * forces.planet.abs() * heading.cos() - forces.planet * heading.sin()
   for outside in [forces.magnet.field_at(pin.place), forces.storm.field_at(pin.place)] {
     pull += outside.length() * (outside.angle() - heading).sin()
   }
