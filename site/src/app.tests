@@ -35,6 +35,14 @@ test "the page fits a phone, a tablet and a laptop, with the whole table on the 
   }
 }
 
+test "the whole table is on the first screen of a laptop, below the browser's own bars" {
+  set_time_limit(2m)
+  tab = open_tab("/")
+  tab.resize(1366, 625)
+  drawing = tab.bounding_box("The table")
+  expect drawing.y >= 0.0 and drawing.y + drawing.height <= 625.0
+}
+
 test "random clicks and keys don't break the page" {
   set_time_limit(2m)
   tab = open_tab("/")
