@@ -43,6 +43,26 @@ test "the whole table is on the first screen of a laptop, below the browser's ow
   expect drawing.y >= 0.0 and drawing.y + drawing.height <= 625.0
 }
 
+// Every layout gets short windows and tall ones.
+test "the table and its corner buttons are all on the first screen, in a window of any shape" {
+  set_time_limit(5m)
+  tab = open_tab("/")
+  tab.set_frame_rate(1)
+  var cut_off = List<(Int, Int)>()
+  for width in [320, 568, 667, 700, 1149, 1150, 1920] {
+    for height in [320, 480, 560, 660, 1300] {
+      tab.resize(width, height)
+      is_in_sight = tab.bounding_boxes(css(".stage, .corner")).all(box => {
+        0.0 <= box.x <= F64(width) - box.width and 0.0 <= box.y <= F64(height) - box.height
+      })
+
+      if not is_in_sight { cut_off.push((width, height)) }
+    }
+  }
+
+  expect cut_off == []
+}
+
 test "random clicks and keys don't break the page" {
   set_time_limit(2m)
   tab = open_tab("/")
