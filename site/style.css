@@ -29,14 +29,15 @@ body {
 }
 
 .title { grid-area: title }
+
+/* The table is centered beside the panels, and stays in the window if they're taller than that. */
 .table {
   position: sticky;
-  top: 1.25rem;
+  inset-block: 1.25rem;
   grid-area: table;
   align-self: center;
   container-type: inline-size;
 }
-
 
 .title h1 { margin: 0; color: var(--brass); font-size: 1.9rem; line-height: 1.1 }
 .title h1 small { display: block; color: inherit; font-size: 1.1rem; font-style: italic; font-weight: 400 }
@@ -105,7 +106,13 @@ body {
     padding: 1rem 0.75rem 2rem;
   }
 
-  .table { position: relative; top: 0; justify-self: center; width: min(100%, 75dvh) }
+  .table { position: relative; inset-block: 0; justify-self: center; width: min(100%, 75dvh) }
+}
+
+/* A phone on its side has no room for the title above the table. */
+@media (width < 700px) and (height < 560px) {
+  .room { grid-template-areas: "table table" "title title" "left right" }
+  .table { order: -1 }
 }
 
 /* On a phone the controls form one list, which starts with the magnet and the planet. */
@@ -121,7 +128,7 @@ body {
 @media (width < 620px) and (height > 640px) {
   .table {
     position: sticky;
-    top: 0.5rem;
+    inset-block: 0.5rem auto;
     z-index: 1;
     width: min(100%, 50dvh);
     background: #10161f;
