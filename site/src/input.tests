@@ -1,5 +1,7 @@
 import test_tabs { BrowserTab, css, open_blank_tab, open_tab, wait }
-import ./reading { birds, is_magnet_pressed, magnet_place, open_table, pixel, point_at, stage }
+import ./reading {
+  DrawnBird, birds, is_magnet_pressed, magnet_place, open_page, open_table, pixel, point_at, stage,
+}
 
 with test_tabs
 
@@ -185,4 +187,22 @@ test "a comb leaves the birds facing the way that it was dragged, but not if it'
   turned = lane.count(bird => bird.facing().x < 0.0)
   expect lane.size > 35
   expect if is_pressed { turned >= lane.size * 9 / 10 } else { turned == 0 }
+}
+
+// How many birds are more than 20 degrees from where they were.
+fn startled(before: [DrawnBird], after: [DrawnBird]) -> Int {
+  List
+    .filled_by(before.size, i => before[i].facing().dot(after[i].facing()))
+    .count(agreement => agreement < 20.0.to_radians().cos())
+}
+
+test "a tap that's over before the next frame still starts a ripple" {
+  set_time_limit(2m)
+  tab = open_page()
+  tab.click("Ripples")
+  wait(10s)
+  before = birds(tab)
+  tab.tap(stage)
+  wait(300ms)
+  expect startled(before, birds(tab)) >= 20
 }
