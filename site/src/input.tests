@@ -1,6 +1,7 @@
-import test_tabs { BrowserTab, css, open_blank_tab, open_tab, wait }
+import test_tabs { BrowserTab, becomes_true, css, open_blank_tab, open_tab, wait }
 import ./reading {
-  DrawnBird, birds, is_magnet_pressed, magnet_place, open_page, open_table, pixel, point_at, stage,
+  DrawnBird, birds, is_magnet_pressed, magnet_place, numbers_of, open_page, open_table, pixel,
+  point_at, stage,
 }
 
 with test_tabs
@@ -205,4 +206,45 @@ test "a tap that's over before the next frame still starts a ripple" {
   tab.tap(stage)
   wait(300ms)
   expect startled(before, birds(tab)) >= 20
+}
+
+// The lines of force show as strongly as the magnet pulls, which is 0.1 if it's held high.
+fn is_magnet_down(tab: BrowserTab) -> Bool {
+  tab.count(css(".force")) == 1 and numbers_of(tab, ".force", "opacity")[0] > 0.5
+}
+
+type Device = finger | mouse | keyboard
+
+test "every press is felt, however brief it is and however slow the screen" {
+  set_time_limit(5m)
+  (frame_rate, duration) = each((144, 0ms), (60, 10ms), (10, 40ms))
+  device = each(Device.all)
+  tab = open_page()
+  tab.click("Ripples")
+  wait(10s)
+  tab.set_frame_rate(frame_rate)
+  before = birds(tab)
+  match device {
+    :finger => {
+      at = pixel(tab, 0.0, 0.0)
+      tab.finger_down(stage, at.x, at.y)
+      wait(duration)
+      tab.finger_up()
+    }
+    :mouse => {
+      point_at(tab, 0.0, 0.0)
+      tab.pointer_down()
+      wait(duration)
+      tab.pointer_up()
+    }
+    :keyboard => {
+      tab.press_in(stage, "space")
+      wait(duration)
+      tab.press("space")
+    }
+  }
+
+  expect becomes_true(300ms, () => is_magnet_down(tab))
+  wait(300ms)
+  expect startled(before, birds(tab)) >= 20 and not is_magnet_down(tab)
 }
