@@ -14,6 +14,7 @@ Chromium.
 
 - **Drag a magnet** across the birds. A mouse that only hovers holds it high, and weak. With the
   keyboard, Tab to the table: the arrows move the magnet, Space presses it, and Esc puts it away.
+  Even the quickest tap presses it for a tenth of a second.
 - **Reverse the planet** to draw a stepped loop on the chart, which takes about a minute. Each red
   number counts the birds in one cascade.
 - **Things to try** sets the table up for ripples, whirlpools or cascades. You can also choose among

@@ -44,16 +44,23 @@ pub fn press(pointer: Int, place: Vector) {
   if @presser is not none { return }
   end_demo()
   @presser = pointer
-  @landing = place
-  @hand = Hand { place, hold: :pressed }
+  press_at(place)
 }
+
+fn press_at(place: Vector) {
+  @landing = place
+  @hand = Hand.pressing(place)
+}
+
+// The frame loop calls this after each step.
+pub fn advance() { @hand.advance() }
 
 pub fn move(pointer: Int, place: Vector, can_hover: Bool) {
   if @presser == pointer {
-    @hand = Hand { place, hold: :pressed }
+    @hand = Hand { ..@hand, place, hold: :pressed }
   } else if @presser is none and can_hover {
     end_demo()
-    @hand = Hand { place, hold: :high }
+    @hand = Hand { ..@hand, place, hold: :high }
   }
 }
 
@@ -76,8 +83,7 @@ pub fn nudge(direction: Vector) {
 
 pub fn toggle_press() {
   end_demo()
-  @hand.hold = if @hand.hold == :pressed { :high } else { :pressed }
-  if @hand.hold == :pressed { @landing = @hand.place }
+  if @hand.hold == :pressed { @hand.hold = :high } else { press_at(@hand.place) }
 }
 
 pub fn put_away() {

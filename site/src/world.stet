@@ -135,6 +135,7 @@ task animate {
 
 fn step() {
   follow(edit @forces.magnet, input.hand)
+  input.advance()
   @forces.storm.advance()
   advance_reversal()
   @top.step(@forces)

@@ -6,6 +6,9 @@ import ./vector { Vector }
 // flick still passes over the birds between two of the pointer's positions.
 const glide = 0.25
 
+// A tap can be over before the next frame, so every press lasts for at least this many steps.
+const shortest_press = 12
+
 // A magnet that's held high only ruffles the birds, so crossing the table doesn't spoil a pattern.
 pub table Hold | strength: F64 {
   away         | 0.0
@@ -13,7 +16,17 @@ pub table Hold | strength: F64 {
   pressed      | 1.0
 }
 
-pub data Hand { place: Vector = Vector {}, hold: Hold = :away }
+// The magnet stays down for `press_steps_left` more steps, whatever the hold.
+pub data Hand { place: Vector = Vector {}, hold: Hold = :away, press_steps_left: Int = 0 }
+
+pub fn Hand.pressing(place: Vector) -> Hand {
+  Hand { place, hold: :pressed, press_steps_left: shortest_press }
+}
+
+// Call this after each step.
+pub fn Hand.advance(edit self) {
+  if @press_steps_left > 0 { @press_steps_left -= 1 }
+}
 
 pub fn follow(edit magnet: Magnet, hand: Hand) {
   // A magnet that's been put away comes down at the hand, and doesn't sweep across to it.
@@ -30,8 +43,9 @@ pub fn follow(edit magnet: Magnet, hand: Hand) {
     magnet.along = Vector.toward(magnet.along.angle() + swing * min(motion.length() / 20.0, 0.5))
   }
 
-  change = (hand.hold.strength - magnet.strength) * glide / 2.0
-  magnet.strength = if change.abs() < 0.001 { hand.hold.strength } else { magnet.strength + change }
+  hold = if hand.press_steps_left > 0 { Hold.pressed } else { hand.hold }
+  change = (hold.strength - magnet.strength) * glide / 2.0
+  magnet.strength = if change.abs() < 0.001 { hold.strength } else { magnet.strength + change }
 }
 
 test "the magnet ends up exactly where the hand is, and as strong as it's held" {
