@@ -248,3 +248,17 @@ test "every press is felt, however brief it is and however slow the screen" {
   wait(300ms)
   expect startled(before, birds(tab)) >= 20 and not is_magnet_down(tab)
 }
+
+test "two quick taps at opposite ends don't drag the magnet across the middle" {
+  set_time_limit(2m)
+  tab = open_table()
+  tab.set_frame_rate(60)
+  (first, second) = (pixel(tab, -300.0, 0.0), pixel(tab, 300.0, 0.0))
+  tab.finger_down(stage, first.x, first.y)
+  wait(100ms)
+  tab.finger_up()
+  wait(100ms)
+  tab.finger_down(stage, second.x, second.y)
+  wait(20ms)
+  expect is_near(magnet_place(tab), 300.0, 0.0)
+}
