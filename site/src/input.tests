@@ -262,3 +262,26 @@ test "two quick taps at opposite ends don't drag the magnet across the middle" {
   wait(20ms)
   expect is_near(magnet_place(tab), 300.0, 0.0)
 }
+
+test "a press brings the magnet down where it's made, wherever the magnet was" {
+  set_time_limit(5m)
+  tab = open_tab("/")
+  (there, here) = (pixel(tab, -300.0, 50.0), pixel(tab, 250.0, -100.0))
+  match each(0..4) {
+    // This is partway through the demonstration.
+    0 => wait(1500ms)
+    1 => point_at(tab, -300.0, 50.0)
+    2 => tab.press_in(stage, "space")
+    else => {
+      tab.finger_down(stage, there.x, there.y)
+      wait(100ms)
+      tab.finger_up()
+    }
+  }
+
+  wait(200ms)
+  expect magnet_place(tab) is some(place) and place.x < 10.0
+  tab.finger_down(stage, here.x, here.y)
+  wait(20ms)
+  expect is_near(magnet_place(tab), 250.0, -100.0)
+}
