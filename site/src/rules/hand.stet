@@ -29,8 +29,9 @@ pub fn Hand.advance(edit self) {
 }
 
 pub fn follow(edit magnet: Magnet, hand: Hand) {
-  // A magnet that's been put away comes down at the hand, and doesn't sweep across to it.
-  if magnet.strength == 0.0 { magnet.place = hand.place }
+  // A new press, or a magnet that's been put away, comes down at the hand and doesn't sweep to it.
+  is_new_press = hand.press_steps_left == shortest_press
+  if is_new_press or magnet.strength == 0.0 { magnet.place = hand.place }
 
   motion = (hand.place - magnet.place) * glide
   if motion.length() < 0.01 {
