@@ -285,3 +285,21 @@ test "a press brings the magnet down where it's made, wherever the magnet was" {
   wait(20ms)
   expect is_near(magnet_place(tab), 250.0, -100.0)
 }
+
+// The table keeps the focus after this.
+fn drag_off_to(tab: BrowserTab, x: F64, y: F64) {
+  point_at(tab, 0.0, 0.0)
+  tab.pointer_down()
+  point_at(tab, x, y)
+  tab.pointer_up()
+  wait(600ms)
+}
+
+test "Space presses the magnet at the rim after a drag has ended beyond it" {
+  set_time_limit(2m)
+  tab = open_page()
+  drag_off_to(tab, -800.0, 0.0)
+  tab.press("space")
+  wait(600ms)
+  expect is_near(magnet_place(tab), -410.0, 0.0) and is_magnet_pressed(tab)
+}
