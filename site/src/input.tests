@@ -303,3 +303,17 @@ test "Space presses the magnet at the rim after a drag has ended beyond it" {
   wait(600ms)
   expect is_near(magnet_place(tab), -410.0, 0.0) and is_magnet_pressed(tab)
 }
+
+test "every key that brings the magnet out brings it onto the table, wherever a drag left it" {
+  set_time_limit(5m)
+  tab = open_page()
+  for key in ["left", "right", "up", "down", "space"] {
+    for (x, y) in [(-700.0, 100.0), (450.0, -450.0)] {
+      drag_off_to(tab, x, y)
+      expect magnet_place(tab) is none
+      tab.press(key)
+      wait(300ms)
+      expect magnet_place(tab) is some(place) and place.length() < 410.1
+    }
+  }
+}
