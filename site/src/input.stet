@@ -83,7 +83,12 @@ pub fn nudge(direction: Vector) {
 
 pub fn toggle_press() {
   end_demo()
-  if @hand.hold == :pressed { @hand.hold = :high } else { press_at(@hand.place) }
+  if @hand.hold == :pressed {
+    @hand.hold = :high
+  } else {
+    // A drag may have left the hand beyond the rim.
+    press_at(@hand.place.limited_to(table_radius))
+  }
 }
 
 pub fn put_away() {
