@@ -19,6 +19,10 @@ pub type Rest {
   // The loop never stops on a table that's still settling, or within two seconds of a touch.
   claim if @is_asleep { @has_rested and @calm_steps >= 240 }
   claim 0 <= @calm_steps <= @still_steps
+  // Only `watch` can count a step.
+  claim every method except [watch] {
+    @calm_steps <= old @calm_steps and @still_steps <= old @still_steps
+  }
   // Only `judge` can stop the loop, or say that the birds have rested.
   claim every method except [judge] {
     @has_rested == old @has_rested and (old @is_asleep or not @is_asleep)
@@ -64,6 +68,11 @@ pub fn Rest.judge(edit self, top: Tabletop, forces: Forces) {
 
   // Their first rest takes the same, except that a touch doesn't matter.
   claim @has_rested == (old @has_rested or (old @still_steps >= 240 and is_balanced(top, forces)))
+
+  // The two seconds start over only if the birds fail the check for balance.
+  claim if is_balanced(top, forces) or old @still_steps < 240 {
+    @calm_steps == old @calm_steps and @still_steps == old @still_steps
+  }
 
   steps = if @has_rested { @calm_steps } else { @still_steps }
   if steps < steps_until_rest { return }
