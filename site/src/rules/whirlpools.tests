@@ -1,4 +1,7 @@
+import ./field { Forces }
+import ./magnet { Magnet }
 import ./pattern { Pattern }
+import ./tabletop { Tabletop }
 
 // On squares, this is almost on a pin.
 const eye = Vector { x: 61.0, y: -23.0 }
@@ -38,4 +41,15 @@ test "the border between two opposed flocks isn't a whirlpool" {
   })
 
   expect rings(layout).all(ring => ring.whirlpool(layout, birds) is none)
+}
+
+test "the whirl that's pressed right on a bird makes a whirlpool" {
+  var top = Tabletop(Layout(:scatter, 1), 1)
+  place = top.layout.pins[1].place
+  for _ in 0..720 {
+    top.step(Forces { magnet: Magnet { kind: :whirl, place, strength: 1.0 } })
+  }
+
+  found = rings(top.layout).filter_map(ring => ring.whirlpool(top.layout, top.birds))
+  expect found.count(whirlpool => whirlpool.middle.distance_to(place) < 40.0) == 1
 }
