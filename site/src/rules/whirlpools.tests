@@ -1,6 +1,7 @@
+import random
 import ./field { Forces }
 import ./magnet { Magnet }
-import ./pattern { Pattern }
+import ./pattern { Pattern, random_place }
 import ./tabletop { Tabletop }
 
 // On squares, this is almost on a pin.
@@ -52,4 +53,40 @@ test "the whirl that's pressed right on a bird makes a whirlpool" {
 
   found = rings(top.layout).filter_map(ring => ring.whirlpool(top.layout, top.birds))
   expect found.count(whirlpool => whirlpool.middle.distance_to(place) < 40.0) == 1
+}
+
+test "birds that circle any bird make one whirlpool there, whichever way that one faces" {
+  set_time_limit(2m)
+  layout = Layout(each(Pattern.all), 1)
+  degrees = each(90.0, -90.0)
+  all = rings(layout)
+  for own, middle in layout.pins {
+    if middle.place.length() > 320.0 { continue }
+    near = all.filter(ring => ring.middle.distance_to(middle.place) < 100.0)
+    var birds = layout.pins.map(pin => Bird {
+      heading: (pin.place - middle.place).angle() + degrees.to_radians(),
+    })
+
+    for heading in 7..360 by 15 {
+      birds[own].heading = F64(heading).to_radians()
+      found = near.filter_map(ring => ring.whirlpool(layout, birds))
+      expect found.map(whirlpool => whirlpool.is_clockwise) == [degrees > 0.0]
+    }
+  }
+}
+
+test "no straight border between opposed flocks makes a whirlpool" (seed: u32, pattern: Pattern) {
+  set_time_limit(2m)
+  var rng = random.new(seed)
+  layout = Layout(pattern, seed)
+  all = rings(layout)
+  for _ in 0..10 {
+    (through, way) = (random_place(edit rng), tau * rng.float())
+    birds = layout.pins.map(pin => {
+      is_left = Vector.toward(way).cross(pin.place - through) < 0.0
+      Bird { heading: way + (if is_left { pi } else { 0.0 }) + 0.2 * (rng.float() - 0.5) }
+    })
+
+    expect all.all(ring => ring.whirlpool(layout, birds) is none)
+  }
 }
