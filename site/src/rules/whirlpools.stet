@@ -46,7 +46,7 @@ fn pins_at(corner: Vector, distance: F64, places: [Vector]) -> List<Int> {
 }
 
 pub fn Ring.whirlpool(self, layout: Layout, birds: [Bird]) -> Whirlpool? {
-  if not @winds_once(birds) { return none }
+  if not @holds_eye(layout, birds) { return none }
 
   // Tumbling birds form a circle now and then by chance.
   if @pins.any(pin => birds[pin].is_flapping()) { return none }
@@ -60,16 +60,29 @@ pub fn Ring.whirlpool(self, layout: Layout, birds: [Bird]) -> Whirlpool? {
   Whirlpool { middle: @middle, is_clockwise: circling > 0.0 }
 }
 
-// Whether the headings go once round the compass as one walks once round the ring. A bird that's
-// right in a whirlpool's eye makes one sharp turn, but two mean a border between opposed flocks.
-fn Ring.winds_once(self, birds: [Bird]) -> Bool {
+// A bird that's right in a whirlpool's eye can make one sharp turn or two. A border between opposed
+// flocks makes two as well, but then no bird has its neighbors winding round it.
+fn Ring.holds_eye(self, layout: Layout, birds: [Bird]) -> Bool {
+  winding = Winding.round(@pins, birds)
+  if not winding.is_whole { return false }
+  winding.sharp_turns < 2 or @pins.any(pin => {
+    wider = Winding.round(layout.pins[pin].links.map(link => link.neighbor), birds)
+    wider.is_whole and wider.sharp_turns == 0
+  })
+}
+
+// `is_whole` says whether the headings go once round the compass.
+data Winding { is_whole: Bool, sharp_turns: Int }
+
+// How the headings change as one walks once round these pins, which go clockwise.
+fn Winding.round(pins: [Int], birds: [Bird]) -> Winding {
   var total = 0.0, sharp_turns = 0
-  for i, pin in @pins {
-    next = @pins[(i + 1) % @pins.size]
+  for i, pin in pins {
+    next = pins[(i + 1) % pins.size]
     turn = (birds[next].heading - birds[pin].heading + pi).floor_mod(tau) - pi
     if turn.abs() > sharp_turn { sharp_turns += 1 }
     total += turn
   }
 
-  total > pi and sharp_turns < 2
+  Winding { is_whole: total > pi, sharp_turns }
 }
