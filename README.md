@@ -10,13 +10,31 @@ Chromium.
     stet test           # runs the tests, some of them in Chromium
     stet release        # writes the site to site/dist
 
+## Open questions
+
+The brief doesn't settle these, so they're the owner's to decide.
+
+- **Should a slow flip count as a cascade?** Birds are counted only from the moment that one turns
+  fast, until the flapping ends. In Ripples, a planet of -6% turns all 301 birds and shows 139, and
+  -4% turns them all and shows nothing. Counting from their last rest would give 301 for both, but
+  would also count birds that had only leaned with the field.
+- **Should a storm's aftershock count?** After about one storm in eight, a second flurry follows a
+  lull, and shows as a cascade. It could be left out until the birds rest, as a new table's is.
+- **Is 30° near enough for two neighbors in a flock?** On a settled table, about one pair of
+  neighbors in a hundred shares a flock while over 15° apart. About one in 350 is within 2° and on
+  either side of a border. Comparing only neighbors would end both, but would let one flock go right
+  round a whirlpool.
+- **Should settling have a time limit?** With almost no iron, a new table can creep for many
+  minutes. Until it rests or the planet is changed, no cascade is counted.
+
 ## Using it
 
 - **Drag a magnet** across the birds. A mouse that only hovers holds it high, and weak. With the
   keyboard, Tab to the table: the arrows move the magnet, Space presses it, and Esc puts it away.
   Even the quickest tap presses it for a tenth of a second.
 - **Reverse the planet** to draw a stepped loop on the chart, which takes about a minute. Each red
-  number counts the birds in one cascade.
+  number counts the birds in one cascade. Starting a reversal clears the chart and "Biggest
+  cascade".
 - **Things to try** sets the table up for ripples, whirlpools or cascades. You can also choose among
   five patterns of pins, change the birds' temper, raise a storm, and turn on chimes.
 - **Press on a bird** to ring it, and see each of the fields at its pin.
@@ -39,8 +57,9 @@ North is to the right, so that the pigeons mostly stand upright. Nothing is save
   change it only by one step on the same pins. That binds functions that are added later too. The
   compiler checks that only the frame loop takes a step. Nothing stops the page from replacing a
   whole table, which is how choosing a pattern lays a new one, with new birds.
-- Only tested: the formula for each of the four parts, and that the birds settle along their fields.
-  The neighbors' and the iron's are compared with a plain model, on drawn tables.
+- Only tested: the formula for each of the four parts, that the birds settle along their fields, and
+  that they topple when a field turns against them. The neighbors' and the iron's parts are compared
+  with a plain model, on drawn tables.
 
 **The frame loop stops only when the birds would have stayed still.** The birds are at rest once
 none has turned faster than about 0.3° a second for two seconds, and they're also balanced: none has
@@ -48,7 +67,8 @@ a tenth of a degree left to turn, and they aren't teetering against the field. S
 two flurries isn't rest, and nor is a slow creep.
 
 - Proved: the loop is told to stop just when the birds have been that slow for two seconds without a
-  touch, and pass the check for balance under the forces of that moment.
+  touch, and pass the check for balance under the forces of that moment. If they fail that check,
+  the two seconds can start over.
 - Only tested: the check for balance itself, which is an estimate. Tests run on for a minute after
   the loop would have stopped, and no bird may turn by a quarter of a degree. A fainter drift, which
   would take many minutes to show, can be missed.
@@ -84,7 +104,7 @@ experiment starts with.
 - Only tested: that the page ends the settling at that rest or at a change of the planet's field,
   and at nothing else.
 
-**A cascade's number is the birds that flipped in it.**
+**A cascade's number is the birds that flipped during its burst of flapping.**
 
 - Proved: a burst begins at a step where some bird turns faster than 4 radians a second, and ends at
   the twentieth step in a row where none does. Unless it began during the settling or the page has
