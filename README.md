@@ -15,9 +15,10 @@ Chromium.
 The brief doesn't settle these, so they're the owner's to decide.
 
 - **Should a slow flip count as a cascade?** Birds are counted only from the moment that one turns
-  fast, until the flapping ends. In Ripples, a planet of -6% turns all 301 birds and shows 139, and
-  -4% turns them all and shows nothing. Counting from their last rest would give 301 for both, but
-  would also count birds that had only leaned with the field.
+  fast, until the flapping ends, so a slow flip is counted in part or not at all. In Ripples, a
+  planet of -7% turns all 301 birds and shows 301, but -6% turns them all and shows nothing.
+  Counting from their last rest would mend that, but would also count birds that had only leaned
+  with the field.
 - **Should a storm's aftershock count?** After about one storm in eight, a second flurry follows a
   lull, and shows as a cascade. It could be left out until the birds rest, as a new table's is.
 - **Is 30° near enough for two neighbors in a flock?** On a settled table, about one pair of
