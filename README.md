@@ -10,35 +10,26 @@ Chromium.
     stet test           # runs the tests, some of them in Chromium
     stet release        # writes the site to site/dist
 
-## Open questions
-
-The brief doesn't settle these, so they're the owner's to decide.
-
-- **Should a slow flip count as a cascade?** Birds are counted only from the moment that one turns
-  fast, until the flapping ends, so a slow flip is counted in part or not at all. In Ripples, a
-  planet of -7% turns all 301 birds and shows 301, but -6% turns them all and shows nothing.
-  Counting from their last rest would mend that, but would also count birds that had only leaned
-  with the field.
-- **Should a storm's aftershock count?** After about one storm in eight, a second flurry follows a
-  lull, and shows as a cascade. It could be left out until the birds rest, as a new table's is.
-- **Is 30° near enough for two neighbors in a flock?** On a settled table, about one pair of
-  neighbors in a hundred shares a flock while over 15° apart. About one in 350 is within 2° and on
-  either side of a border. Comparing only neighbors would end both, but would let one flock go right
-  round a whirlpool.
-- **Should settling have a time limit?** With almost no iron, a new table can creep for many
-  minutes. Until it rests or the planet is changed, no cascade is counted.
-
 ## Using it
 
 - **Drag a magnet** across the birds. A mouse that only hovers holds it high, and weak. With the
   keyboard, Tab to the table: the arrows move the magnet, Space presses it, and Esc puts it away.
   Even the quickest tap presses it for a tenth of a second.
+- **Leave a magnet** makes the next press or drag leave one of the chosen kind where it's let go.
+  The button again, or Esc, cancels. Enter on the table leaves one where the hand is. A comb keeps
+  the way that it pointed.
+- **Press on a left magnet** to pick it up, or press Enter over it. Letting go, or Enter, puts it
+  down. Letting go beyond the rim, or Delete, removes it, and **Clear magnets** removes them all.
 - **Reverse the planet** to draw a stepped loop on the chart, which takes about a minute. Each red
   number counts the birds in one cascade. Starting a reversal clears the chart and "Biggest
-  cascade".
-- **Things to try** sets the table up for ripples, whirlpools or cascades. You can also choose among
-  five patterns of pins, change the birds' temper, raise a storm, and turn on chimes.
-- **Press on a bird** to ring it, and see each of the fields at its pin.
+  cascade", but the last loop that ran to its end stays as a faint line. A stopped reversal never
+  replaces that loop, and a new table clears it.
+- **Things to try** clears the left magnets, and sets the table up for ripples, whirlpools, cascades
+  or two poles. One is lit from when it's chosen until the pins, temper or left magnets are changed.
+- **Press on a bird** to ring it, and see each of the fields at its pin. Handling left magnets
+  doesn't move the ring.
+- You can also choose among five patterns of pins, lay a new table, change the birds' temper, raise
+  a storm, and turn on chimes. All of these keep the left magnets.
 
 North is to the right, so that the pigeons mostly stand upright. Nothing is saved.
 
@@ -62,10 +53,22 @@ North is to the right, so that the pigeons mostly stand upright. Nothing is save
   that they topple when a field turns against them. The neighbors' and the iron's parts are compared
   with a plain model, on drawn tables.
 
+**Every magnet counts exactly once, from where it is now.** A left or carried magnet pulls exactly
+as the same magnet pressed there does, and their fields add to the hand's.
+
+**Left magnets are always six or fewer, on the table and far enough apart.** Their centers are
+inside the rim, and at least a fifth of the table's radius apart. Anything else is refused, and a
+line of text says why.
+
+**Moving a magnet never doubles it, changes its kind or, unless you remove it, loses it.** If its
+new place is refused, or the carry is interrupted by Esc, a cancelled touch or lost focus, it goes
+back as it was.
+
 **The frame loop stops only when the birds would have stayed still.** The birds are at rest once
 none has turned faster than about 0.3° a second for two seconds, and they're also balanced: none has
 a tenth of a degree left to turn, and they aren't teetering against the field. So a pause between
-two flurries isn't rest, and nor is a slow creep.
+two flurries isn't rest, and nor is a slow creep. Birds can rest among left magnets, and any change
+to those wakes them.
 
 - Proved: the loop is told to stop just when the birds have been that slow for two seconds without a
   touch, and pass the check for balance under the forces of that moment. If they fail that check,
@@ -77,7 +80,7 @@ two flurries isn't rest, and nor is a slow creep.
   a page test, the birds have to be balanced, with no reversal, storm or magnet still on the move.
 
 **Neighbors share a flock only when their headings nearly agree.** Headings are compared in whole
-degrees.
+degrees, and 30° is near enough for two neighbors in a flock.
 
 - Proved: every bird in a flock is within 15° of its leader, so no two are more than 30° apart. A
   flock is all in one piece, joined from neighbor to neighbor.
@@ -95,8 +98,9 @@ degrees.
 **A new table's settling is never a cascade.** A table is new when the page opens, and whenever a
 pattern, an experiment or "New table" lays one. It's settling until its birds have first all come to
 rest, or until the planet's field is changed by its slider or by a reversal, whichever comes first.
-Nothing else ends the settling: not a magnet, a storm, the birds' temper, or the field that an
-experiment starts with.
+That rest includes balance. Nothing else ends the settling: not a magnet, whether it's held or left,
+a storm, the birds' temper, or the field that an experiment starts with. It has no time limit,
+though with almost no iron a table can creep for many minutes.
 
 - Proved: no cascade is recorded while a table is settling, and a burst that begins then isn't
   recorded even if it ends afterward.
@@ -105,7 +109,10 @@ experiment starts with.
 - Only tested: that the page ends the settling at that rest or at a change of the planet's field,
   and at nothing else.
 
-**A cascade's number is the birds that flipped during its burst of flapping.**
+**A cascade's number is the birds that flipped during its burst of flapping.** A slow flip is no
+cascade, and a storm's aftershock counts. A magnet that lies still is part of the table, so cascades
+around it count. A burst isn't counted if it's under way while one is carried, left or removed, or
+begins within a second afterward.
 
 - Proved: a burst begins at a step where some bird turns faster than 4 radians a second, and ends at
   the twentieth step in a row where none does. Unless it began during the settling or the page has
