@@ -1,6 +1,7 @@
 // The magnetic field at a pin, which comes from four places.
 import ./bird { Bird }
 import ./layout { Pin }
+import ./left_magnets { LeftMagnets, total_field }
 import ./magnet { Magnet }
 import ./storm { Storm }
 import ./vector { Vector }
@@ -18,7 +19,9 @@ pub data Forces {
   // This runs from -1, where the planet's field points south, to 1 where it points north.
   planet: F64 = 0.0,
   storm: Storm = Storm.calm(),
+  // This is the one in the hand.
   magnet: Magnet = Magnet {},
+  left: LeftMagnets = LeftMagnets(),
   // This runs from 0, where birds line up beak to tail as real needles do, to 1 where they also
   // copy the birds at their sides.
   conformity: F64 = 0.9,
@@ -40,7 +43,7 @@ pub fn Field.combined(self) -> Vector {
 pub fn Field.at(pin: Pin, bird: Bird, birds: [Bird], forces: Forces) -> Field {
   Field {
     planet: from_planet(forces.planet) + forces.storm.field_at(pin.place),
-    magnet: forces.magnet.field_at(pin.place),
+    magnet: forces.left.field_with(forces.magnet, pin.place),
     neighbors: from_neighbors(pin, birds, forces.conformity),
     iron: from_iron(pin, bird, forces.stubbornness),
   }
@@ -51,7 +54,7 @@ pub spec fn is_field_at(field: Field, pin: Pin, bird: Bird, birds: [Bird], force
   gust = forces.storm.field_at(pin.place)
   lean = forces.planet.abs() * 1e-5
   identical(field.planet, Vector { x: forces.planet + gust.x, y: lean + gust.y })
-    and identical(field.magnet, forces.magnet.field_at(pin.place))
+    and identical(field.magnet, total_field(forces.magnet, forces.left.lying, pin.place))
     and identical(field.neighbors, from_neighbors(pin, birds, forces.conformity))
     and identical(field.iron, from_iron(pin, bird, forces.stubbornness))
 }

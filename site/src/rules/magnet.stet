@@ -1,4 +1,4 @@
-// The magnet that a person holds over the table.
+// A magnet that a person holds over the table, or has left on it.
 import ./vector { Vector }
 
 // The magnet is always this far above the pins, so its field is finite everywhere.

@@ -1,6 +1,7 @@
 import random
 import ./bird { Bird }
 import ./layout { Layout }
+import ./left_magnets { LeftMagnets }
 import ./magnet { Kind, Magnet }
 import ./pattern { Pattern, random_place }
 
@@ -53,6 +54,26 @@ test "the loop stops only on birds that would have stayed still, whatever the fo
     forces.magnet = Magnet { kind, place: random_place(edit rng), strength: 0.1 }
   }
 
+  check_stays_still(edit top, forces)
+}
+
+test "birds come to rest among left magnets and stay still, and again once those are cleared" {
+  set_time_limit(5m)
+  seed = each(0..18)
+  var rng = random.new(seed)
+  var top = Tabletop(Layout(Pattern.all[seed % 5], seed), seed)
+  var forces = Forces {
+    planet: 0.2 * rng.float(),
+    conformity: rng.float(),
+    stubbornness: [0.0, 0.1, 1.0][seed % 3] * rng.float(),
+  }
+
+  while forces.left.lying.size <= seed / 3 {
+    _ = forces.left.leave(Magnet { kind: Kind.all[rng.below(4)], place: random_place(edit rng) })
+  }
+
+  check_stays_still(edit top, forces)
+  forces.left = LeftMagnets()
   check_stays_still(edit top, forces)
 }
 

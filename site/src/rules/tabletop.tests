@@ -70,9 +70,9 @@ test "northward is the average of how far north each bird faces" {
 }
 
 // The sideways pull on a bird, worked out from angles alone, where the code adds up vectors.
-fn plain_pull(pin: Pin, heading: F64, top: Tabletop, forces: Forces) -> F64 {
+fn plain_pull(pin: Pin, heading: F64, top: Tabletop, forces: Forces, magnets: [Magnet]) -> F64 {
   var pull = 1e-5 * forces.planet.abs() * heading.cos() - forces.planet * heading.sin()
-  for outside in [forces.magnet.field_at(pin.place), forces.storm.field_at(pin.place)] {
+  for outside in magnets.map(it => it.field_at(pin.place)) + [forces.storm.field_at(pin.place)] {
     pull += outside.length() * (outside.angle() - heading).sin()
   }
 
@@ -89,7 +89,7 @@ fn plain_pull(pin: Pin, heading: F64, top: Tabletop, forces: Forces) -> F64 {
 
 test "every bird turns as a plain model says" (seed: u32, pattern: Pattern, kind: Kind) {
   var rng = random.new(seed)
-  forces = Forces {
+  var forces = Forces {
     planet: 2.0 * rng.float() - 1.0,
     storm: if rng.below(2) == 0 { Storm.calm() } else { Storm(rng.float()) },
     magnet: Magnet { kind, place: random_place(edit rng), strength: rng.float() },
@@ -97,12 +97,20 @@ test "every bird turns as a plain model says" (seed: u32, pattern: Pattern, kind
     stubbornness: rng.float(),
   }
 
+  // A left magnet pulls as the same one pressed there would.
+  var magnets: List<Magnet> = [forces.magnet]
+  for _ in 0..rng.below(9) {
+    along = Vector.toward(tau * rng.float())
+    magnet = Magnet { kind: Kind.all[rng.below(4)], place: random_place(edit rng), along }
+    if forces.left.leave(magnet) is none { magnets.push(Magnet { ..magnet, strength: 1.0 }) }
+  }
+
   var top = Tabletop(Layout(pattern, seed), seed)
   for _ in 0..3 {
     before = copy top
     top.step(forces)
     for i, was in before.birds {
-      pull = plain_pull(before.layout.pins[i], was.heading, before, forces)
+      pull = plain_pull(before.layout.pins[i], was.heading, before, forces, magnets)
       spin = 0.968 * was.spin + pull * 320.0 / 120.0
       expect top.birds[i].spin.is_near(spin, 1e-9)
       expect top.birds[i].facing().distance_to(Vector.toward(was.heading + spin / 120.0)) < 1e-9
