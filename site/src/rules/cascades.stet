@@ -6,6 +6,9 @@ import ./trace { Reading }
 // A burst of flapping is over after this many steps without any.
 const quiet_steps_to_end = 20
 
+// No burst is counted if it begins within this many steps of a magnet's handling. That's a second.
+const steps_after_handling = 120
+
 // A bird has flipped if it ends a burst more than this many degrees from where it began.
 const least_flip = 90
 const fewest_birds = 5
@@ -15,7 +18,7 @@ const most_remembered = 16
 pub data Cascade { birds: Int, middle: Reading }
 
 // A burst has no start, and isn't counted, if it began while the table was settling, or if someone
-// forced it with a pressed magnet or a storm.
+// forced it with a pressed magnet, with a storm, or by handling a left magnet.
 data Burst { start: Start?, quiet_steps: Int = 0 }
 data Start { bearings: List<Bearing>, reading: Reading }
 
@@ -25,6 +28,8 @@ pub type Cascades {
   // A clean chart begins in mid-burst, so that a flurry that's under way isn't counted in part.
   burst: Burst? = Burst { start: none },
   is_settling: Bool,
+  // A burst that begins within this many more steps is put down to a left magnet's handling.
+  blamed_steps: Int = 0,
 }
   // A table that's settling shows no cascade, and has none on the way.
   claim if @is_settling {
@@ -33,6 +38,8 @@ pub type Cascades {
   // The chart shows no number under five, and none that's bigger than "Biggest cascade".
   claim every cascade in @recent { 5 <= cascade.birds <= @biggest }
   claim @recent.size <= 16 and @recent.is_empty() == (@biggest == 0)
+  // Handling a magnet never holds off the counting for more than a second.
+  claim 0 <= @blamed_steps <= 120
 
 // This is for a new table, which is settling.
 pub fn Cascades.new() -> Cascades {
@@ -50,10 +57,10 @@ pub fn Cascades.end_settling(edit self) {
 
 // Forgets the cascades of a table that stays.
 pub fn Cascades.clear(edit self) {
-  claim @is_settling == old @is_settling
+  claim @is_settling == old @is_settling and @blamed_steps == old @blamed_steps
   claim @recent.is_empty() and @burst is some(burst) and burst.start is none
 
-  self = Cascades { is_settling: @is_settling }
+  self = Cascades { is_settling: @is_settling, blamed_steps: @blamed_steps }
 }
 
 pub fn Cascades.ignore_this_burst(edit self) {
@@ -61,6 +68,16 @@ pub fn Cascades.ignore_this_burst(edit self) {
   claim identical(self, Cascades { ..old self, burst: @burst })
 
   @burst = Burst { start: none }
+}
+
+// Call this when a magnet is left or removed, and before each step for which one is carried.
+pub fn Cascades.note_handling(edit self) {
+  // A burst that's under way won't count, and goes on for no longer than it would have.
+  claim @burst?.start is none and @burst?.quiet_steps == old @burst?.quiet_steps
+  claim identical(self, Cascades { ..old self, burst: @burst, blamed_steps: 120 })
+
+  if edit @burst is some(burst) { burst.start = none }
+  @blamed_steps = steps_after_handling
 }
 
 // Call this after each step.
@@ -73,8 +90,13 @@ pub fn Cascades.watch(edit self, top: Tabletop, reading: Reading) {
     @burst?.start is none and identical(@recent, old @recent) and @biggest == old @biggest
   }
 
-  // Every burst that begins afterward is followed from its first step.
-  claim if not @is_settling and old @burst is none and top.flapping_count() > 0 {
+  // Nor is one that begins within a second of a magnet's handling.
+  claim @blamed_steps == max(old @blamed_steps - 1, 0)
+  claim if old @blamed_steps > 0 and old @burst is none { @burst?.start is none }
+
+  // Every other burst is followed from its first step.
+  spec is_counting = not (old @is_settling) and old @blamed_steps == 0
+  claim if is_counting and old @burst is none and top.flapping_count() > 0 {
     @burst?.start is some(start) and start.bearings == top.bearings()
   }
 
@@ -109,10 +131,13 @@ pub fn Cascades.watch(edit self, top: Tabletop, reading: Reading) {
   // No cascade has more birds than the table does.
   claim @biggest <= max(old @biggest, top.birds.size)
 
+  can_count = not @is_settling and @blamed_steps == 0
+  if @blamed_steps > 0 { @blamed_steps -= 1 }
+
   is_busy = top.flapping_count() > 0
   edit burst = @burst else {
     if is_busy {
-      start = if @is_settling { none } else { Start { bearings: top.bearings(), reading } }
+      start = if can_count { Start { bearings: top.bearings(), reading } } else { none }
       @burst = Burst { start }
     }
 

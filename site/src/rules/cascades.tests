@@ -25,18 +25,21 @@ test "new birds that settle down aren't a cascade" {
   expect facing_north().cascades.recent.is_empty()
 }
 
-test "a burst counts in full if the settling ends just before it, and not at all if just after" {
-  (steps_late, expected) = each((0, 300), (1, 0))
-  var probe = facing_north(), steps_before_burst = 0
+// How long birds that face north take to start flapping, once the planet points south.
+fn steps_before_burst() -> Int {
+  var probe = facing_north(), steps = 0
   loop {
     probe.run(-1.0, 1)
-    if probe.top.flapping_count() > 0 { break }
-    steps_before_burst += 1
+    if probe.top.flapping_count() > 0 { return steps }
+    steps += 1
   }
+}
 
+test "a burst counts in full if the settling ends just before it, and not at all if just after" {
+  (steps_late, expected) = each((0, 300), (1, 0))
   var bench = new_table()
   bench.run(1.0, 600)
-  bench.run(-1.0, steps_before_burst + steps_late)
+  bench.run(-1.0, steps_before_burst() + steps_late)
   bench.cascades.end_settling()
   bench.run(-1.0, 900)
   expect bench.cascades.biggest == expected
@@ -58,6 +61,26 @@ test "a burst that was forced partway through isn't counted" {
   bench.cascades.ignore_this_burst()
   bench.run(-1.0, 900)
   expect bench.cascades.biggest == 0
+}
+
+test "a burst isn't counted if a magnet is handled partway through it" {
+  var bench = facing_north()
+  bench.run(-1.0, 90)
+  expect bench.top.flapping_count() > 0
+  bench.cascades.note_handling()
+  bench.run(-1.0, 900)
+  expect bench.cascades.biggest == 0
+}
+
+test "a burst counts only if it begins more than a second after a magnet was handled" {
+  (first_step, expected) = each((120, 0), (121, 300))
+  is_chart_cleared = each(false, true)
+  var bench = facing_north()
+  bench.cascades.note_handling()
+  if is_chart_cleared { bench.cascades.clear() }
+  bench.run(1.0, first_step - 1 - steps_before_burst())
+  bench.run(-1.0, 900)
+  expect bench.cascades.biggest == expected
 }
 
 test "tiny cascades are left out, and the biggest outlasts the list of recent ones" {
