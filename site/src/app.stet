@@ -1,10 +1,11 @@
+import ./input
 import ./rules/tabletop { Tabletop }
 import ./world
 import ./views/census { Census }
 import ./views/closeup { Closeup }
 import ./views/corners { Corners }
 import ./views/experiments { Experiments }
-import ./views/magnets { MagnetPicker }
+import ./views/magnets { MagnetPicker, RefusalLine }
 import ./views/planet { Planet }
 import ./views/settings { PinPicker, Temper }
 import ./views/stage { Stage }
@@ -13,7 +14,7 @@ import ./views/stage { Stage }
 claim never uses Tabletop.step except [world.animate]
 
 view Page() {
-  <main class="room dark">
+  <main class="room dark" on.keydown.escape={input.escape()}>
     <header class="title">
       <h1><small>"A Table of "</small>"Compass Pigeons"</h1>
       <p>"Every bird is a compass needle that tugs on its neighbors. Drag a magnet across them."</p>
@@ -21,6 +22,7 @@ view Page() {
     <div class="table">
       <Stage/>
       <Corners/>
+      <RefusalLine/>
     </div>
     <div class="side left">
       <MagnetPicker/>

@@ -78,3 +78,36 @@ pub fn figure(tab: BrowserTab, label: Str) -> Int {
   at = tab.texts(css(".figures dt")).find(label) else panic("there's no figure for {label}")
   tab.texts(css(".figures dd"))[at].to_int() else panic("{label} isn't a number")
 }
+
+// The magnets that have been left, as in "lure 10 0": how many arrow presses north, and then east.
+pub fn left_magnets(tab: BrowserTab) -> List<Text> {
+  List.filled_by(tab.count(css(".left-magnet")), i => {
+    selector = ".left-magnet:nth-child({i + 1})"
+    kind = ["lure", "shoo", "comb", "whirl"].filter(it => tab.count(css("{selector}.{it}")) == 1)
+    presses = numbers_of(tab, selector, "transform").map(it => (it / 20.0).round().to_int_clamped())
+    "{kind[0]} {presses[0]} {presses[1]}"
+  }).sorted()
+}
+
+// Moves the hand by this many arrow presses.
+pub fn walk(tab: BrowserTab, north: Int, east: Int = 0) {
+  tab.focus(stage)
+  for _ in 0..north.abs() { tab.press(if north > 0 { "right" } else { "left" }) }
+  for _ in 0..east.abs() { tab.press(if east > 0 { "down" } else { "up" }) }
+}
+
+// Walks on from where the hand is, leaves a magnet there, and puts the hand's magnet away.
+pub fn walk_and_leave(tab: BrowserTab, kind: Str, north: Int, east: Int = 0) {
+  tab.click(kind)
+  walk(tab, north, east: east)
+  tab.press("enter")
+  tab.press("escape")
+}
+
+// The close-up's "Magnet" row, and its arrow's bearing if it has one.
+pub fn magnet_row(tab: BrowserTab) -> Text {
+  strength = tab.texts(css(".from-magnet dd"))[0]
+  if tab.count(css(".from-magnet .way path")) == 0 { return strength }
+  degrees = numbers_of(tab, ".from-magnet .way path", "transform")[0]
+  "{strength} at {degrees.to_int_clamped().floor_mod(360)}"
+}

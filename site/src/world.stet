@@ -6,8 +6,9 @@ import ./rules/cascades { Cascades }
 import ./rules/experiment { Experiment }
 import ./rules/field { Forces }
 import ./rules/flocks { Flocks }
-import ./rules/hand { Hold, follow }
+import ./rules/hand { Hold, arrived, follow }
 import ./rules/layout { Layout }
+import ./rules/left_magnets { LeftMagnets, Refusal }
 import ./rules/magnet { Kind }
 import ./rules/pattern { Pattern }
 import ./rules/rest { Rest }
@@ -15,6 +16,7 @@ import ./rules/reversal { Reversal }
 import ./rules/storm { Storm }
 import ./rules/tabletop { Tabletop }
 import ./rules/trace { Reading, Trace }
+import ./rules/vector { Vector }
 import ./rules/whirlpools { rings }
 
 // This table's patches make a good first loop, so everyone starts with it.
@@ -56,6 +58,27 @@ pub fn choose_magnet(kind: Kind) { @forces.magnet.kind = kind }
 pub fn set_conformity(share: F64) { @forces.conformity = share }
 pub fn set_stubbornness(share: F64) { @forces.stubbornness = share }
 
+pub fn bring_magnet_down(place: Vector) {
+  @forces.magnet.place = place
+  @forces.magnet.strength = Hold.pressed.strength
+}
+
+pub fn leave_magnet(place: Vector) -> Refusal? {
+  if @forces.left.leave(arrived(@forces.magnet, place)) is some(refusal) { return refusal }
+
+  // It was the one in the hand, which would pull a second time if it faded out as usual.
+  @forces.magnet.strength = 0.0
+  @cascades.note_handling()
+  none
+}
+
+pub fn clear_magnets() {
+  input.forget_left_magnets()
+  if @forces.left == LeftMagnets() { return }
+  @forces.left = LeftMagnets()
+  @cascades.note_handling()
+}
+
 // Taking hold of the planet's slider takes over from a reversal.
 pub fn set_planet(strength: F64) {
   @reversal = none
@@ -86,6 +109,7 @@ pub fn lay_new_table() {
 }
 
 pub fn set_up(experiment: Experiment) {
+  clear_magnets()
   @seed = first_seed
   @pattern = experiment.pattern
   lay_table()

@@ -1,7 +1,7 @@
 // When a new table's settling ends, and what's counted before and after that.
 import random
 import test_tabs { BrowserTab, css, wait }
-import ./reading { birds, figure, open_page, point_at, stage }
+import ./reading { birds, figure, open_page, point_at, stage, walk_and_leave }
 import ./rules/pattern { Pattern }
 
 with test_tabs
@@ -264,4 +264,43 @@ test "each control that changes a field wakes the loop" {
 
   wait(1s)
   expect birds(tab) != before
+}
+
+test "leaving or clearing a magnet is no cascade, but one around a magnet that lies still counts" {
+  set_time_limit(2m)
+  tab = open_page()
+  wait(20s)
+  walk_and_leave(tab, "Shoo", 10)
+  wait(10s)
+  tab.click("Clear magnets")
+  wait(10s)
+  walk_and_leave(tab, "Lure", 0)
+  wait(10s)
+  expect shown(tab) == ("", 0)
+  tab.type("Planet's field", "-100")
+  wait(5s)
+  expect shown(tab).1 > 50
+}
+
+test "clearing the magnets holds off the counting only if there were some" {
+  set_time_limit(2m)
+  has_magnet = each(true, false)
+  tab = open_page()
+  if has_magnet { walk_and_leave(tab, "Lure", 10) }
+  wait(20s)
+  tab.click("Clear magnets")
+  tab.type("Planet's field", "-100")
+  wait(5s)
+  expect (shown(tab).1 == 0) == has_magnet
+}
+
+test "a left magnet doesn't end the settling, but the rest around it does" {
+  set_time_limit(2m)
+  (pause, is_counted) = each((3s, false), (30s, true))
+  tab = open_page()
+  walk_and_leave(tab, "Lure", 10)
+  wait(pause)
+  tab.type("Stubbornness", "0")
+  wait(20s)
+  expect (shown(tab).1 > 0) == is_counted
 }

@@ -32,10 +32,23 @@ pub fn follow(edit magnet: Magnet, hand: Hand) {
   // A new press, or a magnet that's been put away, comes down at the hand and doesn't sweep to it.
   is_new_press = hand.press_steps_left == shortest_press
   if is_new_press or magnet.strength == 0.0 { magnet.place = hand.place }
+  glide_toward(edit magnet, hand.place)
 
-  motion = (hand.place - magnet.place) * glide
+  hold = if hand.press_steps_left > 0 { Hold.pressed } else { hand.hold }
+  change = (hold.strength - magnet.strength) * glide / 2.0
+  magnet.strength = if change.abs() < 0.001 { hold.strength } else { magnet.strength + change }
+}
+
+// A magnet that's let go may still be trailing the hand. This is how it is once it has caught up.
+pub fn arrived(take magnet: Magnet, place: Vector) -> Magnet {
+  while magnet.place != place { glide_toward(edit magnet, place) }
+  magnet
+}
+
+fn glide_toward(edit magnet: Magnet, place: Vector) {
+  motion = (place - magnet.place) * glide
   if motion.length() < 0.01 {
-    magnet.place = hand.place
+    magnet.place = place
   } else {
     magnet.place += motion
 
@@ -43,10 +56,6 @@ pub fn follow(edit magnet: Magnet, hand: Hand) {
     swing = magnet.along.cross(motion).atan2(magnet.along.dot(motion))
     magnet.along = Vector.toward(magnet.along.angle() + swing * min(motion.length() / 20.0, 0.5))
   }
-
-  hold = if hand.press_steps_left > 0 { Hold.pressed } else { hand.hold }
-  change = (hold.strength - magnet.strength) * glide / 2.0
-  magnet.strength = if change.abs() < 0.001 { hold.strength } else { magnet.strength + change }
 }
 
 test "the magnet ends up exactly where the hand is, and as strong as it's held" {

@@ -9,6 +9,9 @@ const least_gap = table_radius / 5.0
 // The arrow keys stop the hand at the rim, give or take a rounding error, and that's on the table.
 const furthest_out = table_radius + 1e-9
 
+// A left magnet stands on a round base of this size, so no two ever overlap.
+pub const base_radius = 39.0
+
 pub type Refusal = too_many | off_the_table | too_close
 
 pub type LeftMagnets { pub readonly lying: List<Magnet> }

@@ -7,6 +7,19 @@
 .glint { stroke: rgb(255 255 255 / 0.5); stroke-width: 3 }
 .arrow { stroke: #fff; stroke-width: 4 }
 .force { stroke: rgb(30 36 60 / 0.6); stroke-width: 2.5; stroke-dasharray: 1 8 }
+.base { fill: #27304a; stroke: var(--brass); stroke-width: 3 }
+
+.refusal { position: absolute; inset: auto 0 0; margin: 0; text-align: center; pointer-events: none }
+
+.refusal span {
+  display: inline-block;
+  padding: 0.1rem 0.75rem;
+  border: 1px solid var(--brass);
+  border-radius: 1rem;
+  background: #10161f;
+  color: var(--foreground);
+  font-size: 0.85rem;
+}
 
 text {
   fill: #fff;

@@ -1,4 +1,6 @@
-// The four magnets, and the buttons that choose between them.
+// The four magnets, and the buttons that choose between them and leave them on the table.
+import ../input
+import ../rules/left_magnets { Refusal, base_radius }
 import ../rules/magnet { Kind, Magnet }
 import ../world
 import ./drawing { point }
@@ -17,6 +19,12 @@ table description(kind: Kind) -> Str {
   :whirl => "A live wire. Birds circle it clockwise."
 }
 
+table reason(refusal: Refusal) -> Str {
+  :too_many      => "One too many: the table holds six."
+  :off_the_table => "A magnet has to lie inside the rim."
+  :too_close     => "That's too close to another magnet."
+}
+
 pub view MagnetPicker() {
   live chosen = world.forces.magnet.kind
 
@@ -31,18 +39,47 @@ pub view MagnetPicker() {
       }
     </div>
     <p class="hint">{description(@chosen)}</p>
+    <div class="choices">
+      <button aria-pressed={input.is_leaving} on.click={input.toggle_leaving()}>
+        "Leave a magnet"
+      </button>
+      <button on.click={world.clear_magnets()}>"Clear magnets"</button>
+    </div>
   </section>
+}
+
+// This lies on the table's rim, since the panels may have been scrolled out of sight. Each refusal
+// is drawn afresh, so that a screen reader hears a repeated one too.
+pub view RefusalLine() {
+  <p class="refusal" role="status">
+    if input.refusal is some(refusal) { <span key={input.refusal_count}>{reason(refusal)}</span> }
+  </p>
+}
+
+// Only a comb has a way that it points.
+fn degrees(magnet: Magnet) -> F64 {
+  if magnet.kind == :comb { magnet.along.angle().to_degrees().round() } else { 0.0 }
+}
+
+// A left magnet is smaller than the one in hand, and is set in a dark base.
+pub view LeftMagnet(magnet: Magnet) {
+  <g
+    class="left-magnet {magnet.kind.name}"
+    transform="translate({point(magnet.place)}) rotate({degrees(magnet)})"
+  >
+    <circle class="base" r={base_radius}/>
+    <g transform="scale(0.76)"><Shape kind={magnet.kind}/></g>
+  </g>
 }
 
 // A magnet that's held high looks larger and fainter, and its lines of force show as it comes down.
 pub view HeldMagnet(magnet: Magnet) {
-  live degrees = if magnet.kind == :comb { magnet.along.angle().to_degrees() } else { 0.0 }
   live scale = 1.2 - 0.2 * magnet.strength
 
   if magnet.strength > 0.0 {
     <g
       class="magnet {magnet.kind.name}"
-      transform="translate({point(magnet.place)}) rotate({@degrees.round()}) scale({@scale.round_to(2)})"
+      transform="translate({point(magnet.place)}) rotate({degrees(magnet)}) scale({@scale.round_to(2)})"
       opacity={min(magnet.strength * 8.0, 1.0).round_to(2)}
     >
       <path class="force" d={lines_of_force(magnet.kind)} opacity={magnet.strength.round_to(2)}/>

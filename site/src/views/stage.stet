@@ -3,26 +3,29 @@ import ../input
 import ../rules/vector { Vector }
 import ../world
 import ./eddies { Eddies }
-import ./magnets { HeldMagnet }
+import ./magnets { HeldMagnet, LeftMagnet }
 import ./pigeon { Pigeon, Pose }
 import ./rim { Rim, outer_radius }
 import ./surface { Grain, Territories }
 
 const view_box = "{-outer_radius} {-outer_radius} {2.0 * outer_radius} {2.0 * outer_radius}"
 
+const keys = "The arrow keys move the magnet, and Space presses it down or lifts it. "
+  + "Enter leaves a magnet."
+
 pub view Stage() {
   <div
     class="stage"
     role="application"
     aria-label="The table"
-    aria-description="The arrow keys move the magnet, and Space presses it down or lifts it."
+    aria-description={keys}
     tabindex="0"
     on.pointerdown={if event.button == 0 { input.press(event.id, place_of(event)) }}
     on.pointermove={input.move(event.id, place_of(event), not event.touch)}
     on.pointerup={input.release(event.id, can_hover(event))}
-    on.pointercancel={input.release(event.id, false)}
-    on.pointerleave={input.leave()}
-    on.blur={input.leave()}
+    on.pointercancel={input.cancel_press(event.id)}
+    on.pointerleave={input.withdraw()}
+    on.blur={input.withdraw()}
     on.keydown={handle_key(event)}
   >
     <div class="glow north" style.opacity={max(world.forces.planet, 0.0).round_to(2)}></div>
@@ -38,6 +41,9 @@ pub view Stage() {
     <svg viewBox={view_box} aria-hidden="true">
       <Birds/>
       <Eddies whirlpools={world.whirlpools}/>
+      <g>
+        for i, magnet in world.forces.left.lying key i { <LeftMagnet magnet={magnet}/> }
+      </g>
       <HeldMagnet magnet={world.forces.magnet}/>
     </svg>
   </div>
@@ -73,6 +79,7 @@ fn handle_key(event: KeyEvent) {
     "ArrowUp" => input.nudge(Vector { y: -1.0 })
     "ArrowDown" => input.nudge(Vector { y: 1.0 })
     " " => if not event.repeat { input.toggle_press() }
+    "Enter" => if not event.repeat { input.enter() }
     "Escape" => input.put_away()
     else => return
   }
