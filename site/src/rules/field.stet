@@ -1,7 +1,7 @@
 // The magnetic field at a pin, which comes from four places.
 import ./bird { Bird }
 import ./layout { Pin }
-import ./left_magnets { LeftMagnets, total_field }
+import ./left_magnets { LeftMagnets, all_of, total_field }
 import ./magnet { Magnet }
 import ./storm { Storm }
 import ./vector { Vector }
@@ -54,7 +54,7 @@ pub spec fn is_field_at(field: Field, pin: Pin, bird: Bird, birds: [Bird], force
   gust = forces.storm.field_at(pin.place)
   lean = forces.planet.abs() * 1e-5
   identical(field.planet, Vector { x: forces.planet + gust.x, y: lean + gust.y })
-    and identical(field.magnet, total_field(forces.magnet, forces.left.lying, pin.place))
+    and identical(field.magnet, total_field(forces.magnet, all_of(forces.left), pin.place))
     and identical(field.neighbors, from_neighbors(pin, birds, forces.conformity))
     and identical(field.iron, from_iron(pin, bird, forces.stubbornness))
 }

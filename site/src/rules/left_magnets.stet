@@ -14,17 +14,36 @@ pub const base_radius = 39.0
 
 pub type Refusal = too_many | off_the_table | too_close
 
-pub type LeftMagnets { pub readonly lying: List<Magnet> }
-  // There are six at most, and each is on the table and as strong as a pressed magnet.
-  claim @lying.size <= 6
-  claim every magnet in @lying { is_on_table(magnet.place) and magnet.strength == 1.0 }
-  // No two are too close.
-  claim every later in 0..@lying.size {
-    every earlier in 0..later { are_apart(@lying[earlier].place, @lying[later].place) }
+// `before` is how the magnets lay when this one was picked up, and `number` is its position there.
+pub data Carry { magnet: Magnet, before: List<Magnet>, number: Int }
+
+pub type LeftMagnets { pub readonly lying: List<Magnet>, pub readonly carry: Carry? = none }
+  claim is_allowed(@lying)
+  // A carried magnet is one that lay there, and lies there no more. It can always go back.
+  claim if @carry is some(carry) {
+    is_allowed(carry.before)
+      and 0 <= carry.number < carry.before.size
+      and identical(@lying[..], carry.before[..carry.number] + carry.before[carry.number + 1..])
+      and carry.magnet.kind == carry.before[carry.number].kind
+      and carry.magnet.strength == 1.0
   }
 
+// There are six at most. Each is on the table, as strong as a pressed one, and clear of the others.
+spec fn is_allowed(magnets: [Magnet]) -> Bool {
+  magnets.size <= 6
+    and (every magnet in magnets { is_on_table(magnet.place) and magnet.strength == 1.0 })
+    and every later in 0..magnets.size {
+      every earlier in 0..later { are_apart(magnets[earlier].place, magnets[later].place) }
+    }
+}
+
+// Each magnet as it is now, whether it's lying or carried.
+pub spec fn all_of(left: LeftMagnets) -> [Magnet] {
+  if left.carry is some(carry) { left.lying + [carry.magnet] } else { left.lying }
+}
+
 pub fn LeftMagnets.new() -> LeftMagnets {
-  claim result.lying.is_empty()
+  claim all_of(result).is_empty()
 
   LeftMagnets { lying: [] }
 }
@@ -43,6 +62,9 @@ fn are_apart(a: Vector, b: Vector) -> Bool {
 
 // The result is none if the magnet was left.
 pub fn LeftMagnets.leave(edit self, magnet: Magnet) -> Refusal? {
+  require @carry is none
+  claim @carry is none
+
   // It's refused only if it would break one of the rules.
   spec has_room = every other in old @lying { are_apart(other.place, magnet.place) }
   claim (result is none) == (old @lying.size < 6 and is_on_table(magnet.place) and has_room)
@@ -61,12 +83,77 @@ pub fn LeftMagnets.leave(edit self, magnet: Magnet) -> Refusal? {
   none
 }
 
+// Picks up the magnet whose base covers this place, if there is one.
+pub fn LeftMagnets.pick_up(edit self, place: Vector) {
+  require @carry is none
+  claim if @carry is some(carry) {
+    identical(carry.before, old @lying)
+      and identical(carry.magnet, carry.before[carry.number])
+      and carry.magnet.place.distance_to(place) <= base_radius
+  } else {
+    identical(self, old self)
+      and not any magnet in @lying { magnet.place.distance_to(place) <= base_radius }
+  }
+
+  number = @lying.find_where(magnet => magnet.place.distance_to(place) <= base_radius) else return
+  before = copy @lying
+  @carry = Carry { magnet: @lying.remove(number), before, number }
+}
+
+// A carried magnet may pass over the others, and beyond the rim.
+pub fn LeftMagnets.carry_to(edit self, place: Vector, along: Vector) {
+  claim identical(@lying, old @lying)
+  claim old @carry is some(was)
+    and identical(@carry, some(Carry { ..was, magnet: Magnet { ..was.magnet, place, along } }))
+
+  edit carry = @carry else panic("no magnet is being carried")
+  carry.magnet.place = place
+  carry.magnet.along = along
+}
+
+// The result is none if the carried magnet now lies where it was carried to.
+pub fn LeftMagnets.put_down(edit self) -> Refusal? {
+  // It's never lost or doubled: it lies in its new place, or else everything is as it was.
+  claim @carry is none
+    and old @carry is some(was)
+    and if result is none {
+      identical(@lying[..], all_of(old self))
+    } else {
+      identical(@lying, was.before)
+    }
+
+  // Neither its own old place nor a full table is a reason to refuse it.
+  claim old @carry is some(was)
+    and (result is none)
+      == (is_on_table(was.magnet.place)
+        and every other in old @lying { are_apart(other.place, was.magnet.place) })
+
+  carry = @carry.take() else panic("no magnet is being carried")
+  refusal = @leave(carry.magnet)
+  if refusal is not none { @lying = carry.before }
+  refusal
+}
+
+pub fn LeftMagnets.put_back(edit self) {
+  claim @carry is none and old @carry is some(was) and identical(@lying, was.before)
+
+  carry = @carry.take() else panic("no magnet is being carried")
+  @lying = carry.before
+}
+
+pub fn LeftMagnets.remove_carried(edit self) {
+  claim @carry is none and identical(@lying, old @lying)
+
+  @carry = none
+}
+
 // The field of all these magnets together with the one that's `held`.
 pub fn LeftMagnets.field_with(self, held: Magnet, place: Vector) -> Vector {
-  claim identical(result, total_field(held, @lying, place))
+  claim identical(result, total_field(held, all_of(self), place))
 
   var field = held.field_at(place)
   for magnet in @lying { field += magnet.field_at(place) }
+  if @carry is some(carry) { field += carry.magnet.field_at(place) }
   field
 }
 

@@ -22,3 +22,17 @@ test "wherever the arrow keys stop the hand at the rim, it's on the table" {
     expect is_on_table((Vector.toward(F64(degrees).to_radians()) * 425.0).limited_to(table_radius))
   }
 }
+
+test "a carried comb pulls once, from where it is, and goes back pointing as it did" {
+  comb = Magnet { kind: :comb, place: Vector { x: 200.0 }, strength: 1.0 }
+  moved = Magnet { ..comb, place: Vector { y: 420.0 }, along: Vector { y: 1.0 } }
+  var left = LeftMagnets()
+  expect left.leave(comb) is none
+  left.pick_up(Vector { x: 240.0 })
+  expect left.carry is none
+  left.pick_up(Vector { x: 239.0 })
+  left.carry_to(moved.place, moved.along)
+  expect left.field_with(Magnet {}, Vector {}) == moved.field_at(Vector {})
+  if each(true, false) { left.put_back() } else { expect left.put_down() == :off_the_table }
+  expect left.lying == [comb] and left.carry is none
+}
