@@ -1,7 +1,7 @@
-// Turns the pointer and the keys into a hand that holds the magnet, and leaves others on the table.
+// Turns the pointer and the keys into a hand that holds the magnet, and handles the left ones.
 import math { tau }
 import ./rules/hand { Hand }
-import ./rules/left_magnets { Refusal }
+import ./rules/left_magnets { Refusal, is_on_table }
 import ./rules/pattern { table_radius }
 import ./rules/vector { Vector }
 import ./world
@@ -12,12 +12,14 @@ const key_stride = 20.0
 const demo_milliseconds = 3200.0
 
 pub var hand = Hand {}
+live is_carrying = @hand.hold == :carrying
 
-// Where the magnet was last pressed down, other than to leave it.
+// Where the magnet was last pressed down, other than to leave it or to pick one up.
 pub var landing = Vector {}
 
 // The pointer that's pressing the magnet down. Any other finger is ignored until this one lifts.
 var presser: Int? = none
+var presser_place = Vector {}
 
 // Only a press that begins after "Leave a magnet" leaves one.
 type Leaving = off | with_next_press | with_this_press
@@ -56,7 +58,13 @@ pub fn press(pointer: Int, place: Vector) {
   if @presser is not none { return }
   end_demo()
   @presser = pointer
-  press_at(place)
+  @presser_place = place
+  if @is_carrying {
+    // The pointer takes over a carry that Enter began.
+    @hand.place = place
+  } else if not pick_up(place) {
+    press_at(place)
+  }
 }
 
 fn press_at(place: Vector) {
@@ -77,16 +85,28 @@ pub fn advance() { @hand.advance() }
 
 pub fn move(pointer: Int, place: Vector, can_hover: Bool) {
   if @presser == pointer {
-    @hand = Hand { ..@hand, place, hold: :pressed }
+    if @is_carrying {
+      // A magnet that's taken by its edge stays held by its edge, so a mere tap doesn't shift it.
+      @hand.place += place - @presser_place
+    } else {
+      @hand = Hand { ..@hand, place, hold: :pressed }
+    }
+
+    @presser_place = place
   } else if @presser is none and can_hover {
     end_demo()
-    @hand = Hand { ..@hand, place, hold: :high }
+    @hand = Hand { ..@hand, place, hold: if @is_carrying { :carrying } else { :high } }
   }
 }
 
 pub fn release(pointer: Int, can_hover: Bool) {
   if @presser != pointer { return }
-  if @leaving == :with_this_press { leave_magnet() }
+  if @is_carrying {
+    if is_on_table(@hand.place) { put_down() } else { remove_carried() }
+  } else if @leaving == :with_this_press {
+    leave_magnet()
+  }
+
   @presser = none
   @hand.hold = if can_hover { :high } else { :away }
 }
@@ -96,9 +116,13 @@ pub fn cancel_press(pointer: Int) {
   if @presser == pointer { put_away() }
 }
 
-// The pointer or the focus has left the table. A drag carries on beyond the rim.
+// The pointer has left the table. A drag or a carry goes on beyond the rim.
 pub fn withdraw() {
-  if @presser is none { @hand.hold = :away }
+  if @presser is none and not @is_carrying { @hand.hold = :away }
+}
+
+pub fn lose_focus() {
+  if @is_carrying { put_away() } else { withdraw() }
 }
 
 pub fn nudge(direction: Vector) {
@@ -108,6 +132,7 @@ pub fn nudge(direction: Vector) {
 }
 
 pub fn toggle_press() {
+  if @is_carrying { return }
   end_demo()
   if @hand.hold == :pressed {
     if @leaving == :with_this_press { leave_magnet() }
@@ -128,12 +153,16 @@ pub fn enter() {
 
   // As for Space, a drag may have left the hand out of sight beyond the rim.
   if @hand.hold == :away { @hand.place = @hand.place.limited_to(table_radius) }
-  leave_magnet()
+  if @is_carrying {
+    put_down()
+  } else if not pick_up(@hand.place) {
+    leave_magnet()
+  }
 }
 
 // This is for Esc anywhere on the page, since the focus is often on a button.
 pub fn escape() {
-  if @is_leaving { put_away() }
+  if @is_leaving or @is_carrying { put_away() }
   @leaving = :off
 }
 
@@ -143,7 +172,27 @@ fn leave_magnet() {
   if @refusal is none { end_press() }
 }
 
-// The press is over at once, since its magnet now lies on the table.
+// Returns false if there's no magnet at this place, or if the hand is about to leave one.
+fn pick_up(place: Vector) -> Bool {
+  if @is_leaving { return false }
+  center = world.pick_up(place) else return false
+  @hand = Hand { place: center, hold: :carrying }
+  @refusal = none
+  true
+}
+
+fn put_down() {
+  report(world.put_down(@hand.place))
+  end_press()
+}
+
+pub fn remove_carried() {
+  if not @is_carrying { return }
+  world.remove_carried()
+  end_press()
+}
+
+// The press is over at once, since its magnet has left the hand.
 fn end_press() {
   @presser = none
   @hand = Hand { place: @hand.place, hold: if @hand.hold == :away { :away } else { :high } }
@@ -154,11 +203,15 @@ fn report(answer: Refusal?) {
   if answer is not none { @refusal_count += 1 }
 }
 
-// Call this when the left magnets are cleared.
-pub fn forget_left_magnets() { @refusal = none }
+// Call this before the left magnets are cleared.
+pub fn forget_left_magnets() {
+  if @is_carrying { put_away() }
+  @refusal = none
+}
 
 pub fn put_away() {
   end_demo()
+  if @is_carrying { world.put_back() }
   @presser = none
   @hand.hold = :away
 }

@@ -6,7 +6,7 @@ import ./rules/cascades { Cascades }
 import ./rules/experiment { Experiment }
 import ./rules/field { Forces }
 import ./rules/flocks { Flocks }
-import ./rules/hand { Hold, arrived, follow }
+import ./rules/hand { Hold, arrived, follow, glide_toward }
 import ./rules/layout { Layout }
 import ./rules/left_magnets { LeftMagnets, Refusal }
 import ./rules/magnet { Kind }
@@ -41,7 +41,12 @@ tested claim if not animate.running {
     and not @forces.storm.is_raging()
     and @forces.magnet.place == input.hand.place
     and @forces.magnet.strength == input.hand.hold.strength
+    and if @forces.left.carry is some(carry) { carry.magnet.place == input.hand.place }
 }
+
+// No magnet is stranded in mid-carry, and the hand never has two.
+tested claim (@forces.left.carry is not none) == (input.hand.hold == :carrying)
+tested claim if @forces.left.carry is not none { @forces.magnet.strength == 0.0 }
 
 // No control changes the birds or their fields without waking it.
 tested claim if not animate.running { is_balanced(@top, @forces) }
@@ -70,6 +75,32 @@ pub fn leave_magnet(place: Vector) -> Refusal? {
   @forces.magnet.strength = 0.0
   @cascades.note_handling()
   none
+}
+
+// The result is the center of the magnet that was picked up, if there was one at this place.
+pub fn pick_up(place: Vector) -> Vector? {
+  @forces.left.pick_up(place)
+  center = try @forces.left.carry?.magnet.place
+  @forces.magnet.strength = 0.0
+  @cascades.note_handling()
+  center
+}
+
+pub fn put_down(place: Vector) -> Refusal? {
+  carry = @forces.left.carry else panic("no magnet is being carried")
+  @forces.left.carry_to(place, arrived(carry.magnet, place).along)
+  @cascades.note_handling()
+  @forces.left.put_down()
+}
+
+pub fn put_back() {
+  @forces.left.put_back()
+  @cascades.note_handling()
+}
+
+pub fn remove_carried() {
+  @forces.left.remove_carried()
+  @cascades.note_handling()
 }
 
 pub fn clear_magnets() {
@@ -159,6 +190,7 @@ task animate {
 
 fn step() {
   follow(edit @forces.magnet, input.hand)
+  advance_carry()
   input.advance()
   @forces.storm.advance()
   advance_reversal()
@@ -168,6 +200,14 @@ fn step() {
   if is_forced { @cascades.ignore_this_burst() }
   @cascades.watch(@top, @reading)
   @rest.watch(@top)
+}
+
+fn advance_carry() {
+  carry = @forces.left.carry else return
+  var magnet = copy carry.magnet
+  glide_toward(edit magnet, input.hand.place)
+  @forces.left.carry_to(magnet.place, magnet.along)
+  @cascades.note_handling()
 }
 
 fn advance_reversal() {

@@ -1,7 +1,7 @@
 // When a new table's settling ends, and what's counted before and after that.
 import random
 import test_tabs { BrowserTab, css, wait }
-import ./reading { birds, figure, open_page, point_at, stage, walk_and_leave }
+import ./reading { birds, figure, open_page, point_at, stage, walk, walk_and_leave }
 import ./rules/pattern { Pattern }
 
 with test_tabs
@@ -303,4 +303,50 @@ test "a left magnet doesn't end the settling, but the rest around it does" {
   tab.type("Stubbornness", "0")
   wait(20s)
   expect (shown(tab).1 > 0) == is_counted
+}
+
+test "no burst counts while a magnet is carried, even if it's held still" {
+  set_time_limit(2m)
+  is_carried = each(true, false)
+  tab = open_page()
+  walk_and_leave(tab, "Lure", 10)
+  tab.click("Reverse the planet")
+  if is_carried { tab.press_in(stage, "enter") }
+  wait(20s)
+  expect (shown(tab).1 == 0) == is_carried
+}
+
+test "no burst counts if it begins within a second of a carry's end, however that ends" {
+  set_time_limit(2m)
+  (key, pause, is_counted) = each(
+    ("enter", 0s, false),
+    ("escape", 0s, false),
+    ("delete", 0s, false),
+    ("escape", 1100ms, true),
+  )
+
+  tab = open_page()
+  walk_and_leave(tab, "Lure", 10)
+  tab.press("enter")
+  wait(20s)
+  tab.press(key)
+  wait(pause)
+  tab.type("Planet's field", "-100")
+  wait(5s)
+  expect (shown(tab).1 > 0) == is_counted
+}
+
+test "leaving, moving, removing and clearing magnets don't stop a reversal" {
+  set_time_limit(2m)
+  tab = open_page()
+  tab.click("Reverse the planet")
+  for key in ["enter", "enter", "enter", "enter", "delete", "enter"] {
+    walk(tab, 1)
+    tab.press(key)
+    wait(500ms)
+  }
+
+  tab.click("Clear magnets")
+  wait(500ms)
+  expect tab.is_visible("Stop reversing")
 }

@@ -10,10 +10,12 @@ const glide = 0.25
 const shortest_press = 12
 
 // A magnet that's held high only ruffles the birds, so crossing the table doesn't spoil a pattern.
+// A hand that's carrying a left magnet has put its own away.
 pub table Hold | strength: F64 {
   away         | 0.0
   high         | 0.1
   pressed      | 1.0
+  carrying     | 0.0
 }
 
 // The magnet stays down for `press_steps_left` more steps, whatever the hold.
@@ -45,7 +47,7 @@ pub fn arrived(take magnet: Magnet, place: Vector) -> Magnet {
   magnet
 }
 
-fn glide_toward(edit magnet: Magnet, place: Vector) {
+pub fn glide_toward(edit magnet: Magnet, place: Vector) {
   motion = (place - magnet.place) * glide
   if motion.length() < 0.01 {
     magnet.place = place

@@ -8,6 +8,8 @@
 .arrow { stroke: #fff; stroke-width: 4 }
 .force { stroke: rgb(30 36 60 / 0.6); stroke-width: 2.5; stroke-dasharray: 1 8 }
 .base { fill: #27304a; stroke: var(--brass); stroke-width: 3 }
+.carried .base { fill: var(--brass); stroke: #27304a }
+.beyond-rim { opacity: 0.45 }
 
 .refusal { position: absolute; inset: auto 0 0; margin: 0; text-align: center; pointer-events: none }
 

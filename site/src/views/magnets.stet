@@ -1,6 +1,6 @@
 // The four magnets, and the buttons that choose between them and leave them on the table.
 import ../input
-import ../rules/left_magnets { Refusal, base_radius }
+import ../rules/left_magnets { Refusal, base_radius, is_on_table }
 import ../rules/magnet { Kind, Magnet }
 import ../world
 import ./drawing { point }
@@ -61,12 +61,16 @@ fn degrees(magnet: Magnet) -> F64 {
   if magnet.kind == :comb { magnet.along.angle().to_degrees().round() } else { 0.0 }
 }
 
-// A left magnet is smaller than the one in hand, and is set in a dark base.
-pub view LeftMagnet(magnet: Magnet) {
+// A left magnet is smaller than the one in hand, and is set in a dark base. It shows its lines of
+// force while it's carried, and fades where letting go would remove it.
+pub view LeftMagnet(magnet: Magnet, is_carried: Bool = false) {
   <g
     class="left-magnet {magnet.kind.name}"
+    class.carried={is_carried}
+    class.beyond-rim={not is_on_table(magnet.place)}
     transform="translate({point(magnet.place)}) rotate({degrees(magnet)})"
   >
+    if is_carried { <path class="force" d={lines_of_force(magnet.kind)}/> }
     <circle class="base" r={base_radius}/>
     <g transform="scale(0.76)"><Shape kind={magnet.kind}/></g>
   </g>

@@ -1,7 +1,8 @@
+import random
 import test_tabs { BrowserTab, css, open_blank_tab, wait }
 import ../reading {
-  birds, figure, is_magnet_pressed, left_magnets, magnet_row, numbers_of, open_page, pixel,
-  point_at, ring_place, stage, walk, walk_and_leave,
+  birds, figure, is_magnet_pressed, left_magnets, magnet_place, magnet_row, numbers_of, open_page,
+  pixel, point_at, ring_place, stage, walk, walk_and_leave,
 }
 import ../rules/vector { Vector }
 
@@ -11,6 +12,8 @@ const too_close = "That's too close to another magnet."
 
 fn refusal(tab: BrowserTab) -> Text { tab.texts(css(".refusal[role=status]")).join("") }
 fn is_leaving(tab: BrowserTab) -> Bool { tab.attribute("Leave a magnet", "aria-pressed") == "true" }
+
+fn is_carrying(tab: BrowserTab) -> Bool { tab.count(css(".carried")) > 0 }
 
 // These places are in arrow presses north of the middle.
 fn drag(tab: BrowserTab, from: F64, to: F64) {
@@ -50,7 +53,7 @@ test "a pressed magnet pulls just once as it's left, and the next one in hand ad
   expect magnet_row(tab) == "50% at 0"
 }
 
-test "a magnet is refused if it's too close, or one too many" {
+test "a magnet is refused if it's too close, or one too many, but any of six can be moved" {
   set_time_limit(2m)
   tab = open_page()
   walk_and_leave(tab, "Lure", 0)
@@ -65,6 +68,14 @@ test "a magnet is refused if it's too close, or one too many" {
   expect refusal(tab) == "One too many: the table holds six."
   expect left_magnets(tab)
     == ["lure -10 0", "lure 0 -10", "lure 0 0", "lure 0 10", "lure 10 0", "lure 5 0"]
+
+  (north, east) = each((0, 0), (5, 0), (10, 0), (-10, 0), (0, 10), (0, -10))
+  others = left_magnets(tab).filter(it => it != "lure {north} {east}")
+  walk(tab, north - 15, east: east)
+  tab.press("enter")
+  walk(tab, 15 - north, east: -east)
+  tab.press("enter")
+  expect left_magnets(tab) == (others + ["lure 15 0"]).sorted() and refusal(tab) == ""
 }
 
 test "leaving a whirl wakes the birds, and so does clearing it, and neither is a cascade" {
@@ -166,4 +177,119 @@ test "new tables keep the left magnets, and each thing to try clears them" {
   expect left_magnets(tab) == ["whirl 3 0"]
   tab.click(each("Ripples", "Whirlpools", "Cascades"))
   expect left_magnets(tab).is_empty()
+}
+
+const two_poles: List<Text> = ["lure 10 0", "shoo -10 0"]
+
+// The hand ends up at the lure, with the whirl chosen.
+fn open_two_poles() -> BrowserTab {
+  tab = open_page()
+  walk_and_leave(tab, "Shoo", -10)
+  walk_and_leave(tab, "Lure", 20)
+  tab.click("Whirl")
+  tab
+}
+
+test "a carried magnet keeps its kind, pulls once from where it is, and goes back if interrupted" {
+  set_time_limit(2m)
+  tab = open_two_poles()
+  tab.press_in(stage, "enter")
+  expect is_carrying(tab) and magnet_row(tab) == "91% at 0"
+  walk(tab, -5)
+  tab.press("space")
+  wait(20s)
+
+  // The lure gives 152% from there, and the shoo 45%.
+  expect left_magnets(tab) == ["lure 5 0", "shoo -10 0"] and magnet_row(tab) == "198% at 0"
+  tab.press(each("escape", "tab"))
+  expect left_magnets(tab) == two_poles and magnet_row(tab) == "91% at 0" and not is_carrying(tab)
+  expect tab.attribute("Whirl", "aria-pressed") == "true"
+}
+
+test "a dragged magnet goes back from a refused place, stays at a good one, and goes beyond the rim" {
+  set_time_limit(2m)
+  tab = open_two_poles()
+  drag(tab, 10.0, -8.0)
+  expect left_magnets(tab) == two_poles and refusal(tab) == too_close
+
+  // It's taken by its edge here.
+  drag(tab, 11.5, 11.5)
+  expect left_magnets(tab) == two_poles and refusal(tab) == ""
+  drag(tab, 11.5, 16.5)
+  expect left_magnets(tab) == ["lure 15 0", "shoo -10 0"]
+
+  drag(tab, 15.0, 21.0)
+  expect left_magnets(tab) == ["shoo -10 0"] and refusal(tab) == "" and ring_place(tab) == Vector {}
+}
+
+test "Delete removes only a carried magnet, and Enter at the rim doesn't remove it" {
+  set_time_limit(2m)
+  tab = open_two_poles()
+  tab.press_in(stage, "delete")
+  tab.press("enter")
+  walk(tab, 15, east: 3)
+  tab.press("enter")
+  expect left_magnets(tab) == ["lure 20 3", "shoo -10 0"]
+
+  tab.key_down("enter")
+  tab.key_repeat("enter")
+  tab.key_up("enter")
+  tab.press(each("delete", "backspace"))
+  expect left_magnets(tab) == ["shoo -10 0"]
+}
+
+test "a sweep passes over left magnets, and a cancelled touch puts one back from beyond the rim" {
+  set_time_limit(2m)
+  tab = open_two_poles()
+  slide(tab, 15.0, -10.0)
+  wait(600ms)
+  expect is_magnet_pressed(tab) and not is_carrying(tab)
+  tab.finger_up()
+
+  slide(tab, 10.0, 22.0)
+  wait(600ms)
+  expect left_magnets(tab) == ["lure 22 0", "shoo -10 0"] and magnet_place(tab) is none
+  tab.cancel_touch()
+  expect left_magnets(tab) == two_poles
+}
+
+test "clearing the magnets takes the one that a finger is carrying too" {
+  set_time_limit(2m)
+  tab = open_two_poles()
+  slide(tab, 10.0, 5.0)
+  tab.focus("Clear magnets")
+  expect is_carrying(tab)
+  tab.press("enter")
+  tab.finger_up()
+  wait(200ms)
+  expect left_magnets(tab).is_empty() and magnet_place(tab) is none
+}
+
+// The page's own tested claims are checked after each of these steps too.
+test "a finger and the keys at once never lose a magnet, or crowd the table" {
+  set_time_limit(5m)
+  var rng = random.new(each(0..4)), is_touching = false
+  tab = open_two_poles()
+  for _ in 0..80 {
+    at = pixel(tab, 100.0 * F64(rng.below(5) - 2), 0.0)
+    match rng.below(10) {
+      0..=3 if not is_touching => {
+        tab.finger_down(stage, at.x, at.y)
+        is_touching = true
+      }
+      0..=1 => tab.finger_move(stage, at.x, at.y)
+      2..=3 => {
+        if rng.below(3) == 0 { tab.cancel_touch() } else { tab.finger_up() }
+        is_touching = false
+      }
+      4 => tab.press_in("Leave a magnet", "enter")
+      5 => wait(100ms)
+      else => tab.press_in(stage, ["enter", "enter", "space", "escape"][rng.below(4)])
+    }
+
+    expect tab.count(css(".left-magnet.lure")) == 1 and tab.count(css(".left-magnet.shoo")) == 1
+
+    // The hand only ever goes to five places.
+    expect tab.count(css(".left-magnet")) <= 5
+  }
 }

@@ -11,7 +11,7 @@ import ./surface { Grain, Territories }
 const view_box = "{-outer_radius} {-outer_radius} {2.0 * outer_radius} {2.0 * outer_radius}"
 
 const keys = "The arrow keys move the magnet, and Space presses it down or lifts it. "
-  + "Enter leaves a magnet."
+  + "Enter leaves a magnet, picks one up or puts it down, and Delete removes one that you carry."
 
 pub view Stage() {
   <div
@@ -25,7 +25,7 @@ pub view Stage() {
     on.pointerup={input.release(event.id, can_hover(event))}
     on.pointercancel={input.cancel_press(event.id)}
     on.pointerleave={input.withdraw()}
-    on.blur={input.withdraw()}
+    on.blur={input.lose_focus()}
     on.keydown={handle_key(event)}
   >
     <div class="glow north" style.opacity={max(world.forces.planet, 0.0).round_to(2)}></div>
@@ -43,6 +43,9 @@ pub view Stage() {
       <Eddies whirlpools={world.whirlpools}/>
       <g>
         for i, magnet in world.forces.left.lying key i { <LeftMagnet magnet={magnet}/> }
+        if world.forces.left.carry is some(carry) {
+          <LeftMagnet magnet={carry.magnet} is_carried={true}/>
+        }
       </g>
       <HeldMagnet magnet={world.forces.magnet}/>
     </svg>
@@ -80,6 +83,8 @@ fn handle_key(event: KeyEvent) {
     "ArrowDown" => input.nudge(Vector { y: 1.0 })
     " " => if not event.repeat { input.toggle_press() }
     "Enter" => if not event.repeat { input.enter() }
+    // A Mac's Delete key is called Backspace.
+    "Delete" | "Backspace" => input.remove_carried()
     "Escape" => input.put_away()
     else => return
   }
