@@ -35,6 +35,9 @@ pub var trace = Trace()
 pub var cascades = Cascades()
 var rest = Rest()
 
+// This is the experiment that was chosen, until the pins, temper or left magnets are changed.
+pub var lit: Experiment? = none
+
 // The loop never stops with a reversal, a storm or the magnet's glide still to finish.
 tested claim if not animate.running {
   @reversal is none
@@ -60,8 +63,16 @@ pub live watched = @top.layout.nearest_pin(input.landing)
 pub live reading = Reading { planet: @forces.planet, northward: @top.northward() }
 
 pub fn choose_magnet(kind: Kind) { @forces.magnet.kind = kind }
-pub fn set_conformity(share: F64) { @forces.conformity = share }
-pub fn set_stubbornness(share: F64) { @forces.stubbornness = share }
+
+pub fn set_conformity(share: F64) {
+  if share != @forces.conformity { @lit = none }
+  @forces.conformity = share
+}
+
+pub fn set_stubbornness(share: F64) {
+  if share != @forces.stubbornness { @lit = none }
+  @forces.stubbornness = share
+}
 
 pub fn bring_magnet_down(place: Vector) {
   @forces.magnet.place = place
@@ -74,6 +85,7 @@ pub fn leave_magnet(place: Vector) -> Refusal? {
   // It was the one in the hand, which would pull a second time if it faded out as usual.
   @forces.magnet.strength = 0.0
   @cascades.note_handling()
+  @lit = none
   none
 }
 
@@ -90,7 +102,9 @@ pub fn put_down(place: Vector) -> Refusal? {
   carry = @forces.left.carry else panic("no magnet is being carried")
   @forces.left.carry_to(place, arrived(carry.magnet, place).along)
   @cascades.note_handling()
-  @forces.left.put_down()
+  refusal = @forces.left.put_down()
+  if not @forces.left.lying.all(magnet => carry.before.has(magnet)) { @lit = none }
+  refusal
 }
 
 pub fn put_back() {
@@ -101,6 +115,7 @@ pub fn put_back() {
 pub fn remove_carried() {
   @forces.left.remove_carried()
   @cascades.note_handling()
+  @lit = none
 }
 
 pub fn clear_magnets() {
@@ -108,6 +123,7 @@ pub fn clear_magnets() {
   if @forces.left == LeftMagnets() { return }
   @forces.left = LeftMagnets()
   @cascades.note_handling()
+  @lit = none
 }
 
 // Taking hold of the planet's slider takes over from a reversal.
@@ -147,6 +163,8 @@ pub fn set_up(experiment: Experiment) {
   @forces.conformity = experiment.conformity
   @forces.stubbornness = experiment.stubbornness
   @forces.planet = experiment.planet
+  @forces.left = experiment.magnets()
+  @lit = experiment
   if experiment == :cascades { @reversal = Reversal {} }
 }
 
@@ -159,6 +177,7 @@ fn lay_table() {
   @trace = Trace()
   @cascades = Cascades()
   @rest = Rest()
+  @lit = none
 }
 
 pub fn raise_storm() { @forces.storm = Storm(F64(Random.below(1000))) }

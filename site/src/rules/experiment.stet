@@ -1,14 +1,28 @@
 // Ready-made settings, each of which shows off one thing that the birds do.
-import ./field { Forces }
+import ./left_magnets { LeftMagnets }
+import ./magnet { Magnet }
 import ./pattern { Pattern }
+import ./vector { Vector }
 
 pub table Experiment | pattern: Pattern | conformity: F64 | stubbornness: F64 | planet: F64 {
   ripples            | :triangles       | 1.0             | 0.0               | 0.15
   whirlpools         | :honeycomb       | 0.0             | 0.0               | 0.0
   cascades           | :triangles       | 0.9             | 0.5               | 0.0
+  two_poles          | :triangles       | 1.0             | 0.0               | 0.0
 }
 
-// The planet and the magnet are left out, since they're what one plays with in an experiment.
-pub fn Experiment.is_set_up(self, pattern: Pattern, forces: Forces) -> Bool {
-  pattern == @pattern and forces.conformity == @conformity and forces.stubbornness == @stubbornness
+// Each is ten arrow presses from the middle.
+const poles = [
+  Magnet { kind: :shoo, place: Vector { x: -200.0 } },
+  Magnet { kind: :lure, place: Vector { x: 200.0 } },
+]
+
+pub fn Experiment.magnets(self) -> LeftMagnets {
+  var left = LeftMagnets()
+  if self != :two_poles { return left }
+  for pole in poles {
+    if left.leave(pole) is not none { panic("there's no room for a pole") }
+  }
+
+  left
 }

@@ -1,5 +1,6 @@
 import random
 import ./bird { Bird }
+import ./experiment { Experiment }
 import ./layout { Layout }
 import ./left_magnets { LeftMagnets }
 import ./magnet { Kind, Magnet }
@@ -93,6 +94,12 @@ test "the loop doesn't stop on birds that are creeping" {
 test "the loop stops within twenty seconds on the usual birds, and on copycats with no field at all" {
   forces = each(Forces {}, Forces { conformity: 1.0, stubbornness: 0.0 })
   var top = Tabletop(Layout(each(Pattern.all), 1), 1)
+  expect run_until_asleep(edit top, forces) < 20.0
+}
+
+test "the loop stops within twenty seconds between two poles" {
+  var top = Tabletop(Layout(:triangles, 1), 1)
+  forces = Forces { conformity: 1.0, stubbornness: 0.0, left: Experiment.two_poles.magnets() }
   expect run_until_asleep(edit top, forces) < 20.0
 }
 

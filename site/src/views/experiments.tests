@@ -1,5 +1,8 @@
 import test_tabs { BrowserTab, css, wait }
-import ../reading { birds, figure, open_table, stage }
+import ../reading {
+  birds, figure, left_magnets, open_page, open_table, stage, walk, walk_and_leave,
+}
+import ../rules/vector { Vector }
 
 with test_tabs
 
@@ -45,12 +48,82 @@ test "Cascades brings back the first table, and starts to reverse the planet" {
   expect tab.value("Conformity") == "90" and tab.value("Stubbornness") == "50"
 }
 
-test "an experiment is lit for as long as its settings are in place" {
+// The field of a north pole, which is 42 above the pins. Only its shape matters here.
+fn away_from(pole: Vector, pin: Vector) -> Vector {
+  (pin - pole) / pin.distance_to(pole).hypot(42.0).pow(3.0)
+}
+
+test "in Two poles the birds come to rest along the two magnets' field" {
   set_time_limit(2m)
-  tab = open_table()
-  expect current(tab) == ["Cascades"]
-  tab.type("Conformity", "100")
+  tab = open_page()
+  walk_and_leave(tab, "Whirl", 9)
+  tab.click("Two poles")
+  wait(20s)
+  all = birds(tab)
+  wait(10s)
+  expect birds(tab) == all and figure(tab, "Biggest cascade") == 0
+
+  row = all.filter(bird => bird.place.y == 0.0)
+  expect row.count(bird => bird.place.x.abs() < 200.0 and bird.facing().x > 0.99) == 9
+  expect row.count(bird => bird.place.x.abs() > 200.0 and bird.facing().x < -0.99) == 10
+  for bird in all {
+    field = away_from(Vector { x: -200.0 }, bird.place) - away_from(Vector { x: 200.0 }, bird.place)
+    expect bird.facing().dot(field) > 10.0.to_radians().cos() * field.length()
+  }
+
+  expect current(tab) == ["Two poles"]
+  tab.click("Squares")
+  expect left_magnets(tab) == ["lure 10 0", "shoo -10 0"] and current(tab).is_empty()
+  tab.click("Ripples")
+  expect left_magnets(tab).is_empty()
+}
+
+test "an experiment is lit only by choosing it, and not by matching its settings" {
+  set_time_limit(2m)
+  tab = open_page()
   expect current(tab).is_empty()
+  tab.type("Conformity", "100")
   tab.type("Stubbornness", "0")
-  expect current(tab) == ["Ripples"]
+  expect current(tab).is_empty()
+  for name in ["Two poles", "Ripples", "Whirlpools", "Cascades"] {
+    tab.click(name)
+    expect current(tab) == [name]
+  }
+
+  // There are none to clear.
+  tab.click("Clear magnets")
+  expect current(tab) == ["Cascades"]
+}
+
+// Picks up the magnet under the hand, carries it, presses a key, and brings the hand back.
+fn carry(tab: BrowserTab, north: Int, key: Str) {
+  tab.press_in(stage, "enter")
+  walk(tab, north)
+  tab.press(key)
+  walk(tab, -north)
+}
+
+test "an experiment stays lit until the pins, temper or left magnets are changed" {
+  set_time_limit(2m)
+  tab = open_page()
+  tab.click("Two poles")
+  for name in ["Triangles", "Comb", "Storm", "Reverse the planet"] { tab.click(name) }
+  walk_and_leave(tab, "Lure", 7)
+  walk(tab, 3)
+  carry(tab, 2, "escape")
+  carry(tab, 0, "enter")
+  carry(tab, -18, "enter")
+  expect current(tab) == ["Two poles"]
+
+  match each(0..7) {
+    0 => tab.click("New table")
+    1 => for percent in ["99", "100"] { tab.type("Conformity", percent) }
+    2 => tab.type("Stubbornness", "1")
+    3 => walk_and_leave(tab, "Lure", 5)
+    4 => carry(tab, 1, "enter")
+    5 => carry(tab, 0, "delete")
+    else => tab.click("Clear magnets")
+  }
+
+  expect current(tab).is_empty()
 }
