@@ -35,6 +35,10 @@ pub var trace = Trace()
 pub var cascades = Cascades()
 var rest = Rest()
 
+// A loop that runs to its end is kept, and becomes the chart's faint line at the next reversal.
+var finished_loop: Trace? = none
+pub var earlier_loop: Trace? = none
+
 // This is the experiment that was chosen, until the pins, temper or left magnets are changed.
 pub var lit: Experiment? = none
 
@@ -140,6 +144,7 @@ fn change_planet(strength: F64) {
 
 pub fn toggle_reversal() {
   input.end_demo()
+  if @reversal is none { @earlier_loop = @finished_loop }
   @reversal = if @reversal is none { Reversal {} } else { none }
   @rest.touch()
 }
@@ -175,6 +180,8 @@ fn lay_table() {
   @reversal = none
   @forces.planet = 0.0
   @trace = Trace()
+  @finished_loop = none
+  @earlier_loop = none
   @cascades = Cascades()
   @rest = Rest()
   @lit = none
@@ -234,6 +241,7 @@ fn advance_reversal() {
   var planet = @forces.planet
   @reversal = current.advance(edit planet, @top.flapping_count())
   change_planet(planet)
+  if @reversal is none { @finished_loop = @trace }
 
   // The loop gets a clean sheet.
   if current.leg == :winding_up {

@@ -12,21 +12,30 @@ fn plot(reading: Reading) -> Vector {
   Vector { x: reading.planet * half_width, y: -reading.northward * half_height }
 }
 
-pub view Chart(trace: Trace, cascades: [Cascade], now: Reading) {
+pub view Chart(trace: Trace, earlier: Trace?, cascades: [Cascade], now: Reading) {
   live line = polyline(trace.readings.map(plot))
   live dot = plot(now)
+  live comparison = if earlier is none { "" } else { ", with the earlier loop as a faint line" }
 
   <svg
     class="chart"
     viewBox="-156 -98 296 216"
     role="img"
-    aria-label="A chart of which way the birds face, against the planet's field"
+    aria-label="A chart of which way the birds face, against the planet's field{@comparison}"
   >
     <Axes/>
+    if earlier is some(finished) { <EarlierLoop trace={finished}/> }
     <path class="trace" d={@line}/>
     for i, cascade in cascades key i { <Label cascade={cascade}/> }
     <circle class="now" cx={@dot.x.round_to(1)} cy={@dot.y.round_to(1)} r="4"/>
   </svg>
+}
+
+// Its label is in a corner that a loop seldom reaches: birds facing north in a full southward field.
+view EarlierLoop(trace: Trace) {
+  <path class="earlier" d={polyline(trace.readings.map(plot))}/>
+  <path class="swatch" d="M-129-85h12"/>
+  <text class="legend" x="-113" y="-81.5">"earlier loop"</text>
 }
 
 // The number of birds in a cascade stands beside its step, on the inside of the loop.

@@ -16,7 +16,12 @@ table caption(leg: Leg?) -> Str {
 pub view Planet() {
   <section>
     <h2>"The planet"</h2>
-    <Chart trace={world.trace} cascades={world.cascades.recent} now={world.reading}/>
+    <Chart
+      trace={world.trace}
+      earlier={world.earlier_loop}
+      cascades={world.cascades.recent}
+      now={world.reading}
+    />
     <Slider
       label="Planet's field"
       low="South"

@@ -1,11 +1,11 @@
 import test_tabs { BrowserTab, css, wait }
-import ../reading { birds, figure, numbers_of, open_table }
+import ../reading { birds, figure, left_magnets, numbers_of, open_page, open_table, walk_and_leave }
 import ../rules/trace { Reading }
 
 with test_tabs
 
-fn drawn_trace(tab: BrowserTab) -> List<Reading> {
-  numbers = numbers_of(tab, ".trace", "d")
+fn drawn_trace(tab: BrowserTab, class: Str = "trace") -> List<Reading> {
+  numbers = numbers_of(tab, ".{class}", "d")
   numbers.chunks(2).map(pair => Reading { planet: pair[0] / 125.0, northward: -pair[1] / 85.0 })
 }
 
@@ -122,4 +122,49 @@ test "the side that the planet points to glows, and the birds face it the right 
   expect numbers_of(tab, ".glow.{unlit}", "style") == [0.0]
   upright = tab.count(css(".stage .pigeon[transform$='scale(1 {scale})']"))
   expect upright == tab.count(css(".stage .pigeon"))
+}
+
+fn has_faint_line(tab: BrowserTab) -> Bool { tab.count(css(".earlier, .legend")) > 0 }
+fn red_numbers(tab: BrowserTab) -> Text { tab.texts(css(".cascade")).join(" ") }
+
+// The birds' last shivers may have added to the dark line, straight up or down, after its end.
+fn is_faint_line(tab: BrowserTab, drawn: [Reading]) -> Bool {
+  faint = drawn_trace(tab, class: "earlier")
+  100 < faint.size <= drawn.size
+    and drawn[..faint.size] == faint
+    and drawn[faint.size..].all(reading => reading.planet == 0.0)
+}
+
+test "a left magnet changes the loop, and the last whole loop stays as a faint line" {
+  set_time_limit(5m)
+  tab = open_page()
+  wait(20s)
+  tab.click("Reverse the planet")
+  wait_for_reversal(tab)
+  first = drawn_trace(tab)
+  expect red_numbers(tab) == "88 58 94 48 88 58 94 48" and not has_faint_line(tab)
+
+  walk_and_leave(tab, "Lure", 10)
+  wait(20s)
+  tab.click("Reverse the planet")
+  expect is_faint_line(tab, first) and tab.texts(css(".legend")) == ["earlier loop"]
+  wait(30s)
+  wait_for_reversal(tab)
+  second = drawn_trace(tab)
+  expect red_numbers(tab) == "24 57 110 10 9 23 68 46 9 17 21"
+  expect figure(tab, "Biggest cascade") == 110 and is_faint_line(tab, first)
+
+  // Neither play with the slider nor a stopped reversal is any part of the faint line.
+  tab.type("Planet's field", "-50")
+  wait(2s)
+  tab.click("Reverse the planet")
+  wait(5s)
+  if each(true, false) { tab.click("Stop reversing") } else { tab.type("Planet's field", "70") }
+  tab.click("Reverse the planet")
+  expect is_faint_line(tab, second)
+
+  tab.click("New table")
+  expect not has_faint_line(tab) and left_magnets(tab) == ["lure 10 0"]
+  tab.click("Reverse the planet")
+  expect not has_faint_line(tab)
 }
