@@ -136,5 +136,7 @@ body {
   }
 
   body { background: #10161f }
-  :root { scroll-padding-top: 52dvh }
+
+  /* Whatever is scrolled into view stops just below the table. */
+  :root { scroll-padding-top: calc(min(100vw - 1.5rem, 50dvh) + 1.25rem) }
 }

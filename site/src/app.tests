@@ -1,4 +1,4 @@
-import test_tabs { css, open_tab, role, wait }
+import test_tabs { css, open_blank_tab, open_tab, role, wait }
 
 with test_tabs
 
@@ -61,6 +61,24 @@ test "the table and its corner buttons are all on the first screen, in a window 
   }
 
   expect cut_off == []
+}
+
+test "a phone shows the whole table and the whole chart during a reversal, however it was scrolled" {
+  set_time_limit(2m)
+  (button, pixels) =
+    each(("Reverse the planet", 1.0), ("Reverse the planet", 600.0), ("Cascades", 800.0))
+  tab = open_blank_tab()
+  tab.add_touch_screen()
+  tab.resize(390, 800)
+  tab.visit("/")
+  tab.set_frame_rate(4)
+  tab.scroll_by(css("h1"), 0.0, pixels)
+  tab.tap(button)
+  wait(3s)
+  expect tab.is_visible("Stop reversing")
+  (drawing, chart) = (tab.bounding_box("The table"), tab.bounding_box(css(".chart")))
+  expect drawing.width > 350.0 and chart.width > 350.0
+  expect drawing.y >= 0.0 and drawing.y + drawing.height + 8.0 <= chart.y <= 800.0 - chart.height
 }
 
 test "random clicks and keys don't break the page" {

@@ -18,6 +18,7 @@ pub view Chart(trace: Trace, earlier: Trace?, cascades: [Cascade], now: Reading)
   live comparison = if earlier is none { "" } else { ", with the earlier loop as a faint line" }
 
   <svg
+    id="chart"
     class="chart"
     viewBox="-156 -98 296 216"
     role="img"

@@ -13,7 +13,17 @@ table caption(leg: Leg?) -> Str {
   some(:easing_off)  => "The field fades, but the birds remember."
 }
 
+// In these windows, style.css has the controls scroll under the table.
+const upright_phone = "(width < 620px) and (height > 640px)"
+
 pub view Planet() {
+  // On a phone, a button that starts a reversal can be in sight while the chart isn't.
+  task show_chart {
+    run while world.reversal?.leg == :winding_up
+
+    if Window.matches_media(upright_phone) { Window.scroll_into_view("chart") }
+  }
+
   <section>
     <h2>"The planet"</h2>
     <Chart
