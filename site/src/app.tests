@@ -18,6 +18,7 @@ test "the explanation opens and closes" {
   tab = open_tab("/")
   tab.click("How it works")
   expect tab.has_text(role(:dialog), "within 15° of that leader")
+  expect tab.has_text(role(:dialog), "Enter leaves a magnet, picks one up or puts it down.")
   tab.click("Back to the birds")
   expect tab.count(role(:dialog)) == 0
 }

@@ -7,7 +7,7 @@ pub view About(on.close) {
     <h2 tabindex="-1" autofocus>"How it works"</h2>
     <p>
       "Each pigeon is a compass needle, and its red beak is the north end. It never leaves its pin. "
-      "It only turns, toward the sum of four fields there: your magnet's, the planet's, its "
+      "It only turns, toward the sum of four fields there: your magnets', the planet's, its "
       "neighbors' and the iron's. North is to the right, and a storm scrambles the planet's field."
     </p>
     <h3>"Flocks"</h3>
@@ -24,10 +24,23 @@ pub view About(on.close) {
       "red number is how many birds flipped. Real iron does this too: it's called the Barkhausen "
       "effect, and the loop is called hysteresis."
     </p>
+    <h3>"Left magnets"</h3>
+    <p>
+      "Press “Leave a magnet”, and your next press or drag leaves one where you let go. The table "
+      "holds six, if they aren't too close together. Each pulls as if you were pressing it there. "
+      "Drag one to move it, or let go beyond the rim to remove it."
+    </p>
+    <p>
+      "Cascades count around a magnet that lies still, but not while you're handling one. Reverse "
+      "the planet, leave a magnet and reverse it again: the earlier loop stays as a faint line, so "
+      "you can see what changed."
+    </p>
     <h3>"Without a mouse"</h3>
     <p>
       "Tab to the table. The arrow keys move the magnet, " <kbd>"Space"</kbd>
-      " presses it down or lifts it, and " <kbd>"Esc"</kbd> " puts it away."
+      " presses it down or lifts it, and " <kbd>"Esc"</kbd> " puts it away. " <kbd>"Enter"</kbd>
+      " leaves a magnet, picks one up or puts it down. While you're carrying one, "
+      <kbd>"Delete"</kbd> " removes it, and " <kbd>"Esc"</kbd> " sends it back."
     </p>
     <button class="primary" on.click={on.close()}>"Back to the birds"</button>
   </Dialog>
