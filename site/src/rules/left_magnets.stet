@@ -152,8 +152,18 @@ pub fn LeftMagnets.field_with(self, held: Magnet, place: Vector) -> Vector {
   claim identical(result, total_field(held, all_of(self), place))
 
   var field = held.field_at(place)
-  for magnet in @lying { field += magnet.field_at(place) }
-  if @carry is some(carry) { field += carry.magnet.field_at(place) }
+  for done, magnet in @lying {
+    invariant identical(field, total_field(held, @lying[..done], place))
+
+    field += magnet.field_at(place)
+  }
+
+  if @carry is some(carry) {
+    // The sum so far has every magnet but this one.
+    prove identical(all_of(self)[..@lying.size], @lying[..])
+    field += carry.magnet.field_at(place)
+  }
+
   field
 }
 
