@@ -10,6 +10,14 @@ Chromium.
     stet test           # runs the tests, some of them in Chromium
     stet release        # writes the site to site/dist
 
+## Open questions
+
+- **Should a cascade count if it ends just after the reversal does?** With a Lure ten presses north
+  on the first table, a reversal ends with the eleven numbers of the ticket's case 5. But 24 more
+  birds flip as the field fades, and within a second their number appears as a twelfth. It's counted
+  because cascades around a still magnet count. To leave it out, a reversal's end would have to set
+  aside the burst that's under way.
+
 ## Using it
 
 - **Drag a magnet** across the birds. A mouse that only hovers holds it high, and weak. With the

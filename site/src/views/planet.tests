@@ -1,4 +1,4 @@
-import test_tabs { BrowserTab, css, wait }
+import test_tabs { BrowserTab, becomes_true, css, wait }
 import ../reading { birds, figure, left_magnets, numbers_of, open_page, open_table, walk_and_leave }
 import ../rules/trace { Reading }
 
@@ -148,11 +148,15 @@ test "a left magnet changes the loop, and the last whole loop stays as a faint l
   wait(20s)
   tab.click("Reverse the planet")
   expect is_faint_line(tab, first) and tab.texts(css(".legend")) == ["earlier loop"]
-  wait(30s)
-  wait_for_reversal(tab)
+  wait(50s)
+  expect becomes_true(10s, () => not is_reversing(tab))
   second = drawn_trace(tab)
   expect red_numbers(tab) == "24 57 110 10 9 23 68 46 9 17 21"
   expect figure(tab, "Biggest cascade") == 110 and is_faint_line(tab, first)
+
+  // One more patch flips as the field fades, and its burst ends just after the reversal does.
+  wait(2s)
+  expect red_numbers(tab) == "24 57 110 10 9 23 68 46 9 17 21 24"
 
   // Neither play with the slider nor a stopped reversal is any part of the faint line.
   tab.type("Planet's field", "-50")
