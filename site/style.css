@@ -135,6 +135,9 @@ body {
     box-shadow: 0 0 0 0.5rem #10161f, -5rem 0 0 0.5rem #10161f, 5rem 0 0 0.5rem #10161f;
   }
 
+  /* Its shadow would fall on the chart. */
+  .room .table .stage { box-shadow: none }
+
   body { background: #10161f }
 
   /* Whatever is scrolled into view stops just below the table. */
