@@ -293,3 +293,15 @@ test "a finger and the keys at once never lose a magnet, or crowd the table" {
     expect tab.count(css(".left-magnet")) <= 5
   }
 }
+
+test "a left comb keeps its way if it's only lifted, and swings round if it's carried" {
+  set_time_limit(2m)
+  tab = open_page()
+  walk_and_leave(tab, "Comb", 0)
+  for (east, degrees) in [(0, 0.0), (15, 90.0), (0, 90.0)] {
+    tab.press("enter")
+    walk(tab, 0, east: east)
+    tab.press("enter")
+    expect numbers_of(tab, ".left-magnet", "transform")[2] == degrees
+  }
+}
