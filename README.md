@@ -47,7 +47,7 @@ North is to the right, so that the pigeons mostly stand upright. Nothing is save
 
 - Proved: a step moves no pin, and leaves exactly one bird on each. It turns every bird by the
   combined field at that bird's pin, as the field was before any bird moved. That's the sum of all
-  four parts: the planet's and the magnet's at that pin's place, the neighbors' and the iron's.
+  four parts: the planet's and the magnets' at that pin's place, the neighbors' and the iron's.
 - Proved: a bird's spin answers only to the sideways part of that field, and its heading moves by
   its spin. A bird that's pulled to one side spins to that side, unless it was already turning the
   other way. A moving bird slows down unless it's pulled onward, and only a pull the other way can
@@ -64,13 +64,27 @@ North is to the right, so that the pigeons mostly stand upright. Nothing is save
 **Every magnet counts exactly once, from where it is now.** A left or carried magnet pulls exactly
 as the same magnet pressed there does, and their fields add to the hand's.
 
+- Proved: the magnets' part of the field at a pin is the sum of the hand's, each lying magnet's and
+  the carried one's. A carried magnet isn't also lying where it was, and every left magnet is at a
+  pressed one's strength. With none left, that part is the hand's field to the last digit.
+- Only tested: that the hand's own magnet stops pulling as it's left, and while another is carried.
+
 **Left magnets are always six or fewer, on the table and far enough apart.** Their centers are
 inside the rim, and at least a fifth of the table's radius apart. Anything else is refused, and a
 line of text says why.
 
+- Proved: all three limits hold for the magnets that lie there, and a carried one counts toward the
+  six. That binds functions that are added later too. A magnet is refused only if it would break one
+  of them. A center that's right on the rim's inner edge counts as inside.
+- Only tested: which reason is given.
+
 **Moving a magnet never doubles it, changes its kind or, unless you remove it, loses it.** If its
 new place is refused, or the carry is interrupted by Esc, a cancelled touch or lost focus, it goes
 back as it was.
+
+- Proved: a carried magnet keeps its kind. Putting it down lays it where it was carried to and moves
+  no other, or else restores them all exactly. Putting it back always restores them.
+- Only tested: which of those each press, key and interruption does, and that no carry is stranded.
 
 **The frame loop stops only when the birds would have stayed still.** The birds are at rest once
 none has turned faster than about 0.3° a second for two seconds, and they're also balanced: none has
@@ -123,19 +137,23 @@ around it count. A burst isn't counted if it's under way while one is carried, l
 begins within a second afterward.
 
 - Proved: a burst begins at a step where some bird turns faster than 4 radians a second, and ends at
-  the twentieth step in a row where none does. Unless it began during the settling or the page has
-  set it aside, it's recorded as it ends if at least five birds are then more than 90° from where
-  they were at its first step. Its number is exactly those birds, and no other step records one.
+  the twentieth step in a row where none does. Unless it began during the settling, or within a
+  second of a magnet's handling, or the page has set it aside, it's recorded as it ends if at least
+  five birds are then more than 90° from where they were at its first step. Its number is exactly
+  those birds, and no other step records one.
+- Proved: once the page reports that a left magnet was handled, the burst that's under way isn't
+  recorded, and nor is one that begins in the next 120 steps, even if the chart is cleared.
 - Proved: the latest 16 are kept for the chart, and none of them is bigger than "Biggest cascade".
 - Only tested: that the page sets aside the bursts that a pressed magnet or a storm takes part in,
-  and where a number stands on the chart.
+  that it reports each handling of a left magnet, and where a number stands on the chart.
 
 The proofs are about calls that return, and don't rule out a panic. They stop at site/src/rules/, so
 that the page gives those rules the right birds and forces is only tested.
 
 What the page draws is only tested too. Page tests read back the birds, the flocks' ground and
-borders, the figures, the chart and the close-up. Finding whirlpools is only tested. The tests turn
-the chimes on, but nothing checks how they sound.
+borders, the left magnets, the figures, the chart with its faint line, the lit experiment and the
+close-up. Finding whirlpools is only tested. The tests turn the chimes on, but nothing checks how
+they sound. Refusals are in a status line, but no screen reader has been tried.
 
 ## Where the brief was silent
 
@@ -151,12 +169,23 @@ the chimes on, but nothing checks how they sound.
 - **A cascade** is a burst of flapping in which at least five birds turn by more than 90°. A burst
   that a pressed magnet or a storm takes part in isn't counted, and nor is one that begins while a
   new table is settling.
-- **A reversal** slows almost to a stop while birds are flipping, which keeps its steps upright.
+- **A reversal** slows almost to a stop while birds are flipping, which keeps its steps upright. On
+  an upright phone, starting one scrolls the chart into view under the table. The faint line is the
+  loop as it stood at its end, so it lacks its start if many storms had pushed that off the chart.
+- **"Leave a magnet" is good for one try,** even if that's refused, but a cancelled touch doesn't
+  use it up. While it's on, nothing is picked up, and a press by Space leaves a magnet too.
+  Otherwise Space only presses the hand's magnet, even over a left one.
+- **A carried magnet** takes the place of the hand's, and may pass over the others. A comb swings to
+  point the way that it's carried. Letting go removes it once its center is on the brass or beyond,
+  where it fades. Enter never removes one, and Delete or Backspace removes only a carried one.
+- **An experiment stays lit** through a refusal, or a carry that ends with the magnet as it was.
+  "New table" lays new pins, so it puts the light out.
 
 ## The code
 
 - site/src/rules/ has the physics and the flocks, with no vars or views. Start at tabletop.stet and
-  flocks.stet. rest.stet and balance.stet decide when the loop stops.
+  flocks.stet. rest.stet and balance.stet decide when the loop stops, and left_magnets.stet has the
+  rules for leaving and carrying magnets.
 - site/src/world.stet has the state and the frame loop, input.stet has the pointer and the keys, and
   chimes.stet has the sound.
 - site/src/views/ has the drawings and the panels.
@@ -164,4 +193,5 @@ the chimes on, but nothing checks how they sound.
 Of Stet's parts, it uses the look, the icons and the dialog. It leaves out extra/zoomable, since a
 drag on the table has to move the magnet, and widgets/shortcuts, since the only keys belong to the
 table while it has the focus. It leaves out widgets/tabs too, since its rows of choices change a
-setting and don't switch panels.
+setting and don't switch panels. Refusals don't use widgets/toasts, whose corner of the window has
+the close-up's "Magnet" row on a laptop, and the controls on a phone.
