@@ -153,11 +153,7 @@ pub fn enter() {
 
   // As for Space, a drag may have left the hand out of sight beyond the rim.
   if @hand.hold == :away { @hand.place = @hand.place.limited_to(table_radius) }
-  if @is_carrying {
-    put_down()
-  } else if not pick_up(@hand.place) {
-    leave_magnet()
-  }
+  if @is_carrying { put_down() } else if not pick_up(@hand.place) { leave_magnet() }
 }
 
 // This is for Esc anywhere on the page, since the focus is often on a button.

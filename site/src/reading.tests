@@ -81,19 +81,27 @@ pub fn figure(tab: BrowserTab, label: Str) -> Int {
 
 // The magnets that have been left, as in "lure 10 0": how many arrow presses north, and then east.
 pub fn left_magnets(tab: BrowserTab) -> List<Text> {
-  List.filled_by(tab.count(css(".left-magnet")), i => {
-    selector = ".left-magnet:nth-child({i + 1})"
-    kind = ["lure", "shoo", "comb", "whirl"].filter(it => tab.count(css("{selector}.{it}")) == 1)
-    presses = numbers_of(tab, selector, "transform").map(it => (it / 20.0).round().to_int_clamped())
-    "{kind[0]} {presses[0]} {presses[1]}"
-  }).sorted()
+  List
+    .filled_by(tab.count(css(".left-magnet")), i => {
+      selector = ".left-magnet:nth-child({i + 1})"
+      kind = ["lure", "shoo", "comb", "whirl"].filter(it => tab.count(css("{selector}.{it}")) == 1)
+      presses =
+        numbers_of(tab, selector, "transform").map(it => (it / 20.0).round().to_int_clamped())
+      "{kind[0]} {presses[0]} {presses[1]}"
+    })
+    .sorted()
 }
 
 // Moves the hand by this many arrow presses.
 pub fn walk(tab: BrowserTab, north: Int, east: Int = 0) {
   tab.focus(stage)
-  for _ in 0..north.abs() { tab.press(if north > 0 { "right" } else { "left" }) }
-  for _ in 0..east.abs() { tab.press(if east > 0 { "down" } else { "up" }) }
+  for _ in 0..north.abs() {
+    tab.press(if north > 0 { "right" } else { "left" })
+  }
+
+  for _ in 0..east.abs() {
+    tab.press(if east > 0 { "down" } else { "up" })
+  }
 }
 
 // Walks on from where the hand is, leaves a magnet there, and puts the hand's magnet away.

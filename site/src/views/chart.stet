@@ -32,7 +32,8 @@ pub view Chart(trace: Trace, earlier: Trace?, cascades: [Cascade], now: Reading)
   </svg>
 }
 
-// Its label is in a corner that a loop seldom reaches: birds facing north in a full southward field.
+// Its label is in a corner that a loop seldom reaches: birds facing north in a full southward
+// field.
 view EarlierLoop(trace: Trace) {
   <path class="earlier" d={polyline(trace.readings.map(plot))}/>
   <path class="swatch" d="M-129-85h12"/>
