@@ -12,11 +12,12 @@ Chromium.
 
 ## Open questions
 
-- **Should a cascade count if it ends just after the reversal does?** With a Lure ten presses north
-  on the first table, a reversal ends with the eleven numbers of the ticket's case 5. But 24 more
-  birds flip as the field fades, and within a second their number appears as a twelfth. It's counted
-  because cascades around a still magnet count. To leave it out, a reversal's end would have to set
-  aside the burst that's under way.
+- **What should "Bring back" do when there's no room?** The ticket has every removed magnet return
+  to its place and every newer one stay, but that could make seven, or put two too close together.
+  The table's limits win. Those that fit come back, in the order that they were laid. The others
+  stay remembered, with the button still on, and a line of text says why. Moving the magnet that's
+  in the way makes room, but removing it is a new removal, which forgets them. That's why it isn't
+  all or nothing: after clearing six and leaving one, none of the six could ever come back.
 
 ## Using it
 
@@ -28,6 +29,8 @@ Chromium.
   the way that it pointed.
 - **Press on a left magnet** to pick it up, or press Enter over it. Letting go, or Enter, puts it
   down. Letting go beyond the rim, or Delete, removes it, and **Clear magnets** removes them all.
+- **Bring back** undoes the latest removal, whether that was of one magnet, or of all those cleared
+  by "Clear magnets" or by one of "Things to try". It's disabled when there's nothing to bring back.
 - **Reverse the planet** to draw a stepped loop on the chart, which takes about a minute. Each red
   number counts the birds in one cascade. Starting a reversal clears the chart and "Biggest
   cascade", but the last loop that ran to its end stays as a faint line. A stopped reversal never
@@ -86,6 +89,13 @@ back as it was.
   no other, or else restores them all exactly. Putting it back always restores them.
 - Only tested: which of those each press, key and interruption does, and that no carry is stranded.
 
+**A magnet comes back exactly as it last lay, and "Bring back" never moves or removes one that's
+lying on the table.** It has the same place and kind, a comb points as it did there, and so it pulls
+as it did. Only the latest removal is remembered. Clearing an empty table isn't one, and nor is a
+carry that goes back, and a new table doesn't forget it. Bringing magnets back is like leaving them
+by hand: it wakes the birds, puts out a lit experiment and holds off cascades, and it doesn't stop a
+reversal or end the settling. The chosen kind, the ring, the pins and the temper stay.
+
 **The frame loop stops only when the birds would have stayed still.** The birds are at rest once
 none has turned faster than about 0.3° a second for two seconds, and they're also balanced: none has
 a tenth of a degree left to turn, and they aren't teetering against the field. So a pause between
@@ -132,9 +142,10 @@ though with almost no iron a table can creep for many minutes.
   and at nothing else.
 
 **A cascade's number is the birds that flipped during its burst of flapping.** A slow flip is no
-cascade, and a storm's aftershock counts. A magnet that lies still is part of the table, so cascades
-around it count. A burst isn't counted if it's under way while one is carried, left or removed, or
-begins within a second afterward.
+cascade. A storm's aftershock counts, and so does a cascade that ends just after a reversal. A
+magnet that lies still is part of the table, so cascades around it count. A burst isn't counted if
+it's under way while one is carried, left, removed or brought back, or begins within a second
+afterward.
 
 - Proved: a burst begins at a step where some bird turns faster than 4 radians a second, and ends at
   the twentieth step in a row where none does. Unless it began during the settling, or within a
@@ -146,6 +157,9 @@ begins within a second afterward.
 - Proved: the latest 16 are kept for the chart, and none of them is bigger than "Biggest cascade".
 - Only tested: that the page sets aside the bursts that a pressed magnet or a storm takes part in,
   that it reports each handling of a left magnet, and where a number stands on the chart.
+
+**No red number covers another.** One that would is shifted, and stays inside the chart and near its
+step.
 
 The proofs are about calls that return, and don't rule out a panic. They stop at site/src/rules/, so
 that the page gives those rules the right birds and forces is only tested.
