@@ -8,7 +8,7 @@ import ./rules/field { Forces }
 import ./rules/flocks { Flocks }
 import ./rules/hand { Hold, arrived, follow, glide_toward }
 import ./rules/layout { Layout }
-import ./rules/left_magnets { LeftMagnets, Refusal }
+import ./rules/left_magnets { Refusal }
 import ./rules/magnet { Kind }
 import ./rules/pattern { Pattern }
 import ./rules/rest { Rest }
@@ -124,8 +124,8 @@ pub fn remove_carried() {
 
 pub fn clear_magnets() {
   input.forget_left_magnets()
-  if @forces.left == LeftMagnets() { return }
-  @forces.left = LeftMagnets()
+  if @forces.left.lying.is_empty() { return }
+  @forces.left.clear()
   @cascades.note_handling()
   @lit = none
 }
@@ -168,7 +168,7 @@ pub fn set_up(experiment: Experiment) {
   @forces.conformity = experiment.conformity
   @forces.stubbornness = experiment.stubbornness
   @forces.planet = experiment.planet
-  @forces.left = experiment.magnets()
+  experiment.lay_magnets(edit @forces.left)
   @lit = experiment
   if experiment == :cascades { @reversal = Reversal {} }
 }

@@ -17,12 +17,13 @@ const poles = [
   Magnet { kind: :lure, place: Vector { x: 200.0 } },
 ]
 
-pub fn Experiment.magnets(self) -> LeftMagnets {
-  var left = LeftMagnets()
-  if self != :two_poles { return left }
+// Call this once the table has been cleared.
+pub fn Experiment.lay_magnets(self, edit left: LeftMagnets) {
+  // What was cleared to make way for the experiment can still be brought back.
+  claim identical(left.removed, old left.removed)
+
+  if self != :two_poles { return }
   for pole in poles {
     if left.leave(pole) is not none { panic("there's no room for a pole") }
   }
-
-  left
 }

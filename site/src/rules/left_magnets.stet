@@ -17,8 +17,18 @@ pub type Refusal = too_many | off_the_table | too_close
 // `before` is how the magnets lay when this one was picked up, and `number` is its position there.
 pub data Carry { magnet: Magnet, before: List<Magnet>, number: Int }
 
-pub type LeftMagnets { pub readonly lying: List<Magnet>, pub readonly carry: Carry? = none }
+pub type LeftMagnets {
+  pub readonly lying: List<Magnet>,
+  pub readonly carry: Carry? = none,
+  // The magnets of the latest removal that haven't come back yet, each as it last lay.
+  pub readonly removed: List<Magnet> = [],
+}
   claim is_allowed(@lying)
+  claim every magnet in @removed { is_on_table(magnet.place) and magnet.strength == 1.0 }
+  // Leaving and moving magnets never forgets a removal.
+  claim every method except [remove_carried, clear, bring_back] {
+    identical(@removed, old @removed)
+  }
   // A carried magnet is one that lay there, and lies there no more. It can always go back.
   claim if @carry is some(carry) {
     is_allowed(carry.before)
@@ -43,7 +53,7 @@ pub spec fn all_of(left: LeftMagnets) -> [Magnet] {
 }
 
 pub fn LeftMagnets.new() -> LeftMagnets {
-  claim all_of(result).is_empty()
+  claim all_of(result).is_empty() and result.removed.is_empty()
 
   LeftMagnets { lying: [] }
 }
@@ -144,7 +154,69 @@ pub fn LeftMagnets.put_back(edit self) {
 pub fn LeftMagnets.remove_carried(edit self) {
   claim @carry is none and identical(@lying, old @lying)
 
-  @carry = none
+  // It's remembered as it lay before it was picked up, wherever it has been carried since.
+  claim old @carry is some(was) and identical(@removed[..], [was.before[was.number]])
+
+  carry = @carry.take() else panic("no magnet is being carried")
+  @removed = [carry.before[carry.number]]
+}
+
+pub fn LeftMagnets.clear(edit self) {
+  require @carry is none
+  claim all_of(self).is_empty()
+
+  // Clearing an empty table isn't a removal.
+  claim identical(@removed, if old @lying.is_empty() { old @removed } else { old @lying })
+
+  if not @lying.is_empty() { @removed = replace(edit @lying, []) }
+}
+
+// Brings back each removed magnet that there's room for, and goes on remembering the others. The
+// result is none if they all came back.
+pub fn LeftMagnets.bring_back(edit self) -> Refusal? {
+  require @carry is none
+  claim @carry is none and (result is none) == @removed.is_empty()
+
+  // No magnet that was lying on the table is moved or removed.
+  spec stayed = old @lying.size
+  claim @lying.size >= stayed and identical(@lying[..stayed], old @lying[..])
+
+  // Each removed magnet is back exactly as it lay, or else still remembered, and never both.
+  claim is_permutation(@lying[stayed..] + @removed, old @removed)
+
+  // One stays away only if it would be a seventh, or too close to another.
+  claim every magnet in @removed {
+    @lying.size == 6 or any other in @lying { not are_apart(other.place, magnet.place) }
+  }
+
+  // If there's room for them all, they all come back, in the order that they lay.
+  spec all = old @lying + old @removed
+  claim if is_allowed(all) { identical(@lying[..], all) }
+
+  var refusal: Refusal? = none
+  for done, magnet in replace(edit @removed, []) {
+    invariant if is_allowed(all) { identical(@lying[..], all[..stayed + done]) }
+
+    if @leave(magnet) is some(reason) {
+      refusal = reason
+      @removed.push(magnet)
+    }
+  }
+
+  refusal
+}
+
+// Clearing the table and bringing the magnets back leaves it just as it was, to the last digit.
+pub proof fn clearing_is_undone(left: LeftMagnets) {
+  require left.carry is none and not left.lying.is_empty()
+  claim identical(cleared_and_brought_back(left), left.lying)
+}
+
+spec fn cleared_and_brought_back(left: LeftMagnets) -> [Magnet] {
+  var later = left
+  later.clear()
+  _ = later.bring_back()
+  later.lying
 }
 
 // The field of all these magnets together with the one that's `held`.

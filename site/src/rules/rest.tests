@@ -99,7 +99,8 @@ test "the loop stops within twenty seconds on the usual birds, and on copycats w
 
 test "the loop stops within twenty seconds between two poles" {
   var top = Tabletop(Layout(:triangles, 1), 1)
-  forces = Forces { conformity: 1.0, stubbornness: 0.0, left: Experiment.two_poles.magnets() }
+  var forces = Forces { conformity: 1.0, stubbornness: 0.0 }
+  Experiment.two_poles.lay_magnets(edit forces.left)
   expect run_until_asleep(edit top, forces) < 20.0
 }
 
