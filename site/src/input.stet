@@ -30,6 +30,7 @@ pub live is_leaving = @leaving != :off
 // Why the last magnet was refused. The count tells one refusal from another for the same reason.
 pub var refusal: Refusal? = none
 pub var refusal_count = 0
+pub var was_bringing_back = false
 
 // Until someone takes the magnet, it shows what it can do by itself.
 var is_demo_on = not Window.matches_media("(prefers-reduced-motion: reduce)")
@@ -188,14 +189,21 @@ pub fn remove_carried() {
   end_press()
 }
 
+// A carried magnet goes back first, so that none of those that return can take its place.
+pub fn bring_back() {
+  if @is_carrying { put_away() }
+  report(world.bring_back(), is_bringing_back: true)
+}
+
 // The press is over at once, since its magnet has left the hand.
 fn end_press() {
   @presser = none
   @hand = Hand { place: @hand.place, hold: if @hand.hold == :away { :away } else { :high } }
 }
 
-fn report(answer: Refusal?) {
+fn report(answer: Refusal?, is_bringing_back: Bool = false) {
   @refusal = answer
+  @was_bringing_back = is_bringing_back
   if answer is not none { @refusal_count += 1 }
 }
 

@@ -130,6 +130,18 @@ pub fn clear_magnets() {
   @lit = none
 }
 
+// The result is none if they all came back.
+pub fn bring_back() -> Refusal? {
+  waiting = @forces.left.removed.size
+  refusal = @forces.left.bring_back()
+  if @forces.left.removed.size < waiting {
+    @cascades.note_handling()
+    @lit = none
+  }
+
+  refusal
+}
+
 // Taking hold of the planet's slider takes over from a reversal.
 pub fn set_planet(strength: F64) {
   @reversal = none

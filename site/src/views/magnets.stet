@@ -19,10 +19,12 @@ table description(kind: Kind) -> Str {
   :whirl => "A live wire. Birds circle it clockwise."
 }
 
-table reason(refusal: Refusal) -> Str {
-  :too_many      => "One too many: the table holds six."
-  :off_the_table => "A magnet has to lie inside the rim."
-  :too_close     => "That's too close to another magnet."
+table reason(refusal: Refusal, was_bringing_back: Bool) -> Str {
+  :too_many      | false => "One too many: the table holds six."
+  :too_many      | true  => "A magnet can't come back: the table holds six."
+  :too_close     | false => "That's too close to another magnet."
+  :too_close     | true  => "A magnet can't come back: another is too close."
+  :off_the_table | _     => "A magnet has to lie inside the rim."
 }
 
 pub view MagnetPicker() {
@@ -44,6 +46,9 @@ pub view MagnetPicker() {
         "Leave a magnet"
       </button>
       <button on.click={world.clear_magnets()}>"Clear magnets"</button>
+      <button disabled={world.forces.left.removed.is_empty()} on.click={input.bring_back()}>
+        "Bring back"
+      </button>
     </div>
   </section>
 }
@@ -52,7 +57,9 @@ pub view MagnetPicker() {
 // is drawn afresh, so that a screen reader hears a repeated one too.
 pub view RefusalLine() {
   <p class="refusal" role="status">
-    if input.refusal is some(refusal) { <span key={input.refusal_count}>{reason(refusal)}</span> }
+    if input.refusal is some(refusal) {
+      <span key={input.refusal_count}>{reason(refusal, input.was_bringing_back)}</span>
+    }
   </p>
 }
 
