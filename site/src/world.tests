@@ -336,7 +336,7 @@ test "no burst counts if it begins within a second of a carry's end, however tha
   expect (shown(tab).1 > 0) == is_counted
 }
 
-test "leaving, moving, removing and clearing magnets don't stop a reversal" {
+test "leaving, moving, removing, clearing and bringing back magnets don't stop a reversal" {
   set_time_limit(2m)
   tab = open_page()
   tab.click("Reverse the planet")
@@ -348,5 +348,35 @@ test "leaving, moving, removing and clearing magnets don't stop a reversal" {
 
   tab.click("Clear magnets")
   wait(500ms)
+  tab.click("Bring back")
+  wait(500ms)
   expect tab.is_visible("Stop reversing")
+}
+
+test "bringing a magnet back holds off the counting for a second, unless it has no room" {
+  set_time_limit(2m)
+  (has_room, pause, is_counted) = each((true, 0s, false), (true, 5s, true), (false, 0s, true))
+  tab = open_page()
+  walk_and_leave(tab, "Lure", 10)
+  tab.click("Clear magnets")
+  if not has_room { walk_and_leave(tab, "Lure", 0) }
+  wait(20s)
+  tab.click("Bring back")
+  wait(pause)
+  tab.type("Planet's field", "-100")
+  wait(5s)
+  expect (shown(tab).1 > 0) == is_counted
+}
+
+test "bringing a magnet back doesn't end the settling" {
+  set_time_limit(2m)
+  (pause, is_counted) = each((3s, false), (30s, true))
+  tab = open_page()
+  walk_and_leave(tab, "Lure", 10)
+  tab.click("Clear magnets")
+  tab.click("Bring back")
+  wait(pause)
+  tab.type("Stubbornness", "0")
+  wait(20s)
+  expect (shown(tab).1 > 0) == is_counted
 }

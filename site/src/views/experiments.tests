@@ -1,6 +1,6 @@
 import test_tabs { BrowserTab, css, wait }
 import ../reading {
-  birds, figure, left_magnets, open_page, open_table, stage, walk, walk_and_leave,
+  birds, figure, left_magnets, magnet_row, open_page, open_table, stage, walk, walk_and_leave,
 }
 import ../rules/vector { Vector }
 
@@ -126,4 +126,29 @@ test "an experiment stays lit until the pins, temper or left magnets are changed
   }
 
   expect current(tab).is_empty()
+}
+
+test "a magnet that an experiment cleared comes back, wakes the birds and puts out the light" {
+  set_time_limit(2m)
+  tab = open_page()
+  walk_and_leave(tab, "Whirl", 10)
+  tab.click("Ripples")
+  wait(20s)
+  resting = birds(tab)
+  wait(5s)
+  expect birds(tab) == resting and current(tab) == ["Ripples"]
+  tab.click("Bring back")
+  wait(1s)
+  expect birds(tab) != resting and magnet_row(tab) == "45% at 270" and current(tab).is_empty()
+  wait(20s)
+  expect figure(tab, "Biggest cascade") == 0
+}
+
+test "an experiment stays lit if no magnet has room to come back" {
+  set_time_limit(2m)
+  tab = open_page()
+  walk_and_leave(tab, "Whirl", 9)
+  tab.click("Two poles")
+  tab.click("Bring back")
+  expect left_magnets(tab) == ["lure 10 0", "shoo -10 0"] and current(tab) == ["Two poles"]
 }
