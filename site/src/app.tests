@@ -1,4 +1,5 @@
-import test_tabs { css, open_blank_tab, open_tab, role, wait }
+import test_tabs { BrowserTab, css, open_blank_tab, open_tab, role, wait }
+import ./reading { left_magnets, open_page }
 
 with test_tabs
 
@@ -19,6 +20,7 @@ test "the explanation opens and closes" {
   tab.click("How it works")
   expect tab.has_text(role(:dialog), "within 15° of that leader")
   expect tab.has_text(role(:dialog), "Enter leaves a magnet, picks one up or puts it down.")
+  expect tab.has_text(role(:dialog), "“Bring back” undoes the latest removal")
   tab.click("Back to the birds")
   expect tab.count(role(:dialog)) == 0
 }
@@ -76,10 +78,46 @@ test "a phone shows the whole table and the whole chart during a reversal, howev
   tab.scroll_by(css("h1"), 0.0, pixels)
   tab.tap(button)
   wait(3s)
+  expect_table_and_chart_in_sight(tab)
+}
+
+fn expect_table_and_chart_in_sight(tab: BrowserTab) {
   expect tab.is_visible("Stop reversing")
   (drawing, chart) = (tab.bounding_box("The table"), tab.bounding_box(css(".chart")))
   expect drawing.width > 350.0 and chart.width > 350.0
   expect drawing.y >= 0.0 and drawing.y + drawing.height + 8.0 <= chart.y <= 800.0 - chart.height
+}
+
+test "on a phone, a tap brings the magnets back, and the table and chart still fit together" {
+  set_time_limit(2m)
+  tab = open_blank_tab()
+  tab.add_touch_screen()
+  tab.resize(390, 800)
+  tab.visit("/")
+  tab.set_frame_rate(4)
+  tab.tap("Two poles")
+  tab.tap("Clear magnets")
+  expect left_magnets(tab).is_empty()
+  tab.tap("Bring back")
+  expect left_magnets(tab) == ["lure 10 0", "shoo -10 0"]
+  expect not tab.overflows_horizontally(css("html"))
+  tab.tap("Reverse the planet")
+  wait(3s)
+  expect_table_and_chart_in_sight(tab)
+}
+
+test "the keyboard reaches Bring back, and keeps its place once that's disabled" {
+  set_time_limit(2m)
+  tab = open_page()
+  tab.click("Two poles")
+  tab.press_in("Clear magnets", "space")
+  tab.press("tab")
+  expect tab.is_focused("Bring back")
+  tab.press("space")
+  wait(200ms)
+  expect left_magnets(tab) == ["lure 10 0", "shoo -10 0"]
+  tab.press("tab")
+  expect tab.is_focused("Ripples")
 }
 
 test "random clicks and keys don't break the page" {

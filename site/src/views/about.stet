@@ -31,6 +31,11 @@ pub view About(on.close) {
       "Drag one to move it, or let go beyond the rim to remove it."
     </p>
     <p>
+      "“Bring back” undoes the latest removal: one magnet, or all those cleared by “Clear magnets” "
+      "or by one of “Things to try”. Each returns just as it last lay, and any that you've left "
+      "since then stay. One that has no room waits, so move what's in its way and press again."
+    </p>
+    <p>
       "Cascades count around a magnet that lies still, but not while you're handling one. Reverse "
       "the planet, leave a magnet and reverse it again: the earlier loop stays as a faint line, so "
       "you can see what changed."
