@@ -8,6 +8,6 @@
 text { fill: var(--muted-foreground); font-size: 11.5px; text-anchor: middle }
 .legend { fill: #62667a; font-size: 10px; text-anchor: start }
 
-/* A label has a halo of paper, so the newest can be read where several loops overlap. */
+/* A label has a halo of paper, so it can be read over the lines and the dot. */
 .cascade { fill: #b3202c; stroke: #f3ecdc; stroke-width: 3; paint-order: stroke; font-weight: 700; text-anchor: end }
 .cascade.falling { text-anchor: start }

@@ -1,5 +1,6 @@
 // The chart of how the birds answer the planet.
 import ../rules/cascades { Cascade }
+import ../rules/labels { Spot, spread }
 import ../rules/trace { Reading, Trace }
 import ../rules/vector { Vector }
 import ./drawing { polyline }
@@ -15,6 +16,7 @@ fn plot(reading: Reading) -> Vector {
 pub view Chart(trace: Trace, earlier: Trace?, cascades: [Cascade], now: Reading) {
   live line = polyline(trace.readings.map(plot))
   live dot = plot(now)
+  live spots = spread(cascades.map(wanted_spot))
   live comparison = if earlier is none { "" } else { ", with the earlier loop as a faint line" }
 
   <svg
@@ -27,8 +29,8 @@ pub view Chart(trace: Trace, earlier: Trace?, cascades: [Cascade], now: Reading)
     <Axes/>
     if earlier is some(finished) { <EarlierLoop trace={finished}/> }
     <path class="trace" d={@line}/>
-    for i, cascade in cascades key i { <Label cascade={cascade}/> }
     <circle class="now" cx={@dot.x.round_to(1)} cy={@dot.y.round_to(1)} r="4"/>
+    for i, cascade in cascades key i { <Label cascade={cascade} spot={@spots[i]}/> }
   </svg>
 }
 
@@ -40,16 +42,18 @@ view EarlierLoop(trace: Trace) {
   <text class="legend" x="-113" y="-81.5">"earlier loop"</text>
 }
 
-// The number of birds in a cascade stands beside its step, on the inside of the loop.
-view Label(cascade: Cascade) {
-  live step = plot(cascade.middle)
+fn is_falling(cascade: Cascade) -> Bool { cascade.middle.planet < 0.0 }
 
-  <text
-    class="cascade"
-    class.falling={@step.x < 0.0}
-    x={(@step.x + if @step.x < 0.0 { 5.0 } else { -5.0 }).round_to(1)}
-    y={(@step.y + 4.0).round_to(1)}
-  >
+// The number of birds in a cascade stands beside its step, on the inside of the loop, if it can.
+fn wanted_spot(cascade: Cascade) -> Spot {
+  aside = Vector { x: if is_falling(cascade) { 5.0 } else { -5.0 } }
+  Spot(cascade.birds, plot(cascade.middle) + aside, is_falling(cascade))
+}
+
+view Label(cascade: Cascade, spot: Spot) {
+  live anchor = spot.anchor(is_falling(cascade))
+
+  <text class="cascade" class.falling={is_falling(cascade)} x={@anchor.x} y={(@anchor.y + 4.0).round_to(1)}>
     "{cascade.birds}"
   </text>
 }

@@ -172,3 +172,51 @@ test "a left magnet changes the loop, and the last whole loop stays as a faint l
   tab.click("Reverse the planet")
   expect not has_faint_line(tab)
 }
+
+// This measures the text as the browser draws it.
+fn expect_readable_numbers(tab: BrowserTab) {
+  paper = tab.bounding_box(css(".paper"))
+  boxes = tab.bounding_boxes(css(".cascade"))
+  for i, box in boxes {
+    expect paper.x <= box.x <= paper.x + paper.width - box.width
+    expect paper.y <= box.y <= paper.y + paper.height - box.height
+    expect not boxes[..i].any(other => other.overlaps(box))
+  }
+}
+
+test "a loop can be drawn without a magnet and then with it back, and no number covers another" {
+  set_time_limit(5m)
+  tab = open_page()
+  walk_and_leave(tab, "Lure", 10)
+  tab.click("Cascades")
+  wait_for_reversal(tab)
+  first = drawn_trace(tab)
+  expect red_numbers(tab) == "88 58 94 48 88 58 94 48"
+
+  tab.click("Bring back")
+  wait(20s)
+  tab.click("Reverse the planet")
+  wait(50s)
+  expect becomes_true(10s, () => not is_reversing(tab))
+  wait(2s)
+  expect red_numbers(tab) == "24 57 110 10 9 23 68 46 9 17 21 24" and is_faint_line(tab, first)
+  expect_readable_numbers(tab)
+
+  // The twelfth has the same step as the first, and stands one line above it.
+  boxes = tab.bounding_boxes(css(".cascade"))
+  expect boxes[11].x.is_near(boxes[0].x, 5.0) and boxes[11].y.is_near(boxes[0].y - 14.5, 1.0)
+}
+
+test "a full chart of cascades at the same two steps can all be read" {
+  set_time_limit(5m)
+  tab = open_table()
+  for _ in 0..10 {
+    for percent in ["100", "-100"] {
+      tab.type("Planet's field", percent)
+      wait(3s)
+    }
+  }
+
+  expect tab.count(css(".cascade")) == 16
+  expect_readable_numbers(tab)
+}
