@@ -70,7 +70,7 @@ pub fn Cascades.ignore_this_burst(edit self) {
   @burst = Burst { start: none }
 }
 
-// Call this when a magnet is left or removed, and before each step for which one is carried.
+// Call this when a magnet is left, removed or brought back, and before each step of a carry.
 pub fn Cascades.note_handling(edit self) {
   // A burst that's under way won't count, and goes on for no longer than it would have.
   claim @burst?.start is none and @burst?.quiet_steps == old @burst?.quiet_steps

@@ -21,9 +21,9 @@ table description(kind: Kind) -> Str {
 
 table reason(refusal: Refusal, was_bringing_back: Bool) -> Str {
   :too_many      | false => "One too many: the table holds six."
-  :too_many      | true  => "A magnet can't come back: the table holds six."
+  :too_many      | true  => "Too many to come back: six at most."
   :too_close     | false => "That's too close to another magnet."
-  :too_close     | true  => "A magnet can't come back: another is too close."
+  :too_close     | true  => "Too close to another to come back."
   :off_the_table | _     => "A magnet has to lie inside the rim."
 }
 

@@ -402,7 +402,7 @@ test "a magnet that's being carried goes back first, so that none can come back 
   tab.press("enter")
   tab.finger_up()
   expect left_magnets(tab) == two_poles and not is_carrying(tab)
-  expect refusal(tab) == "A magnet can't come back: another is too close."
+  expect refusal(tab) == "Too close to another to come back."
 
   drag(tab, 10.0, 0.0)
   tab.click("Bring back")
@@ -417,7 +417,7 @@ test "a seventh magnet doesn't come back, and a line says why" {
   tab.click("Two poles")
   tab.click("Bring back")
   expect left_magnets(tab) == ["comb -10 10", "comb -5 10", "comb 0 10", "comb 5 10"] + two_poles
-  expect refusal(tab) == "A magnet can't come back: the table holds six."
+  expect refusal(tab) == "Too many to come back: six at most."
   expect not tab.is_disabled("Bring back")
 
   walk_and_leave(tab, "Comb", 0)
