@@ -96,6 +96,16 @@ carry that goes back, and a new table doesn't forget it. Bringing magnets back i
 by hand: it wakes the birds, puts out a lit experiment and holds off cascades, and it doesn't stop a
 reversal or end the settling. The chosen kind, the ring, the pins and the temper stay.
 
+- Proved: removing a carried magnet remembers just that one, as it lay before it was picked up.
+  Clearing remembers just those that lay there, unless there were none. Leaving or moving a magnet,
+  or laying an experiment's poles, doesn't change what's remembered.
+- Proved: bringing back leaves every lying magnet as it was. Each remembered one either comes back
+  with its place, kind, direction and strength to the last digit, or is still remembered, and never
+  both. One stays away only if it would be a seventh, or too close to another. Clearing and then
+  bringing back restores the magnets exactly, and in their order.
+- Only tested: which control does which of those, when the button is disabled, that a new table
+  forgets nothing, and all that bringing back does to the birds, the light and the cascades.
+
 **The frame loop stops only when the birds would have stayed still.** The birds are at rest once
 none has turned faster than about 0.3° a second for two seconds, and they're also balanced: none has
 a tenth of a degree left to turn, and they aren't teetering against the field. So a pause between
@@ -156,10 +166,16 @@ afterward.
   recorded, and nor is one that begins in the next 120 steps, even if the chart is cleared.
 - Proved: the latest 16 are kept for the chart, and none of them is bigger than "Biggest cascade".
 - Only tested: that the page sets aside the bursts that a pressed magnet or a storm takes part in,
-  that it reports each handling of a left magnet, and where a number stands on the chart.
+  that it reports each handling of a left magnet, and which step a number stands beside.
 
 **No red number covers another.** One that would is shifted, and stays inside the chart and near its
-step.
+step. It takes the nearest free place, and the older numbers choose first.
+
+- Proved: every number gets a patch of the chart's paper, and no two patches overlap. A number is
+  shifted only if its usual patch would overlap an older number's, or leave the paper. If there were
+  no room at all, the code would panic.
+- Only tested: that there's room for all 16, that the place is the nearest, and that the drawn text
+  fits its patch, which is measured in Chromium with one font.
 
 The proofs are about calls that return, and don't rule out a panic. They stop at site/src/rules/, so
 that the page gives those rules the right birds and forces is only tested.
@@ -194,12 +210,18 @@ they sound. Refusals are in a status line, but no screen reader has been tried.
   where it fades. Enter never removes one, and Delete or Backspace removes only a carried one.
 - **An experiment stays lit** through a refusal, or a carry that ends with the magnet as it was.
   "New table" lays new pins, so it puts the light out.
+- **"Bring back" during a carry** first sends the carried magnet back. A press that brings none
+  back, for want of room, leaves an experiment lit and holds off no cascade. A magnet that's cleared
+  in mid-carry is remembered where it lay. The poles of "Two poles" are left magnets like any
+  others, so choosing it twice makes them the latest removal.
+- **Red numbers** are drawn over the chart's dot, since a shifted one can land on it. Each is given
+  room for a wide font, so two that nearly touch are parted too.
 
 ## The code
 
 - site/src/rules/ has the physics and the flocks, with no vars or views. Start at tabletop.stet and
   flocks.stet. rest.stet and balance.stet decide when the loop stops, and left_magnets.stet has the
-  rules for leaving and carrying magnets.
+  rules for leaving, carrying and bringing back magnets. labels.stet finds room for the red numbers.
 - site/src/world.stet has the state and the frame loop, input.stet has the pointer and the keys, and
   chimes.stet has the sound.
 - site/src/views/ has the drawings and the panels.
