@@ -16,8 +16,9 @@ Chromium.
   to its place and every newer one stay, but that could make seven, or put two too close together.
   The table's limits win. Those that fit come back, in the order that they were laid. The others
   stay remembered, with the button still on, and a line of text says why. Moving the magnet that's
-  in the way makes room, but removing it is a new removal, which forgets them. That's why it isn't
-  all or nothing: after clearing six and leaving one, none of the six could ever come back.
+  in the way makes room, but removing it is a new removal, which forgets them. So one that would be
+  a seventh can never come back. That's why it isn't all or nothing: after clearing six and leaving
+  one, all six would be lost.
 
 ## Using it
 
@@ -46,9 +47,13 @@ North is to the right, so that the pigeons mostly stand upright. Nothing is save
 
 ## Its rules
 
+The proofs cover the rules in site/src/rules/, and don't rule out a panic there. That the page gives
+those rules the right birds, magnets and forces is only tested, and so is the formula for a
+distance. Time moves in ticks, 120 to the second, which the code calls steps.
+
 **Each bird turns according to the combined field at its own pin, and never leaves it.**
 
-- Proved: a step moves no pin, and leaves exactly one bird on each. It turns every bird by the
+- Proved: a tick moves no pin, and leaves exactly one bird on each. It turns every bird by the
   combined field at that bird's pin, as the field was before any bird moved. That's the sum of all
   four parts: the planet's and the magnets' at that pin's place, the neighbors' and the iron's.
 - Proved: a bird's spin answers only to the sideways part of that field, and its heading moves by
@@ -56,10 +61,9 @@ North is to the right, so that the pigeons mostly stand upright. Nothing is save
   other way. A moving bird slows down unless it's pulled onward, and only a pull the other way can
   turn it back. With no pull, a still bird doesn't start. What's said of spinning covers spins and
   pulls from a billionth to 10,000, in radians a second and in the planet's full strength.
-- Proved: every table is either newly laid, or just as a step leaves it, and a table's methods can
-  change it only by one step on the same pins. That binds functions that are added later too. The
-  compiler checks that only the frame loop takes a step. Nothing stops the page from replacing a
-  whole table, which is how choosing a pattern lays a new one, with new birds.
+- Proved: once a table is laid, only a tick can turn its birds, even in code that's added later. The
+  compiler checks that only the frame loop runs a tick. The page can still replace a whole table,
+  which is how choosing a pattern lays a new one, with new birds.
 - Only tested: the formula for each of the four parts, that the birds settle along their fields, and
   that they topple when a field turns against them. The neighbors' and the iron's parts are compared
   with a plain model, on drawn tables.
@@ -97,12 +101,13 @@ by hand: it wakes the birds, puts out a lit experiment and holds off cascades, a
 reversal or end the settling. The chosen kind, the ring, the pins and the temper stay.
 
 - Proved: removing a carried magnet remembers just that one, as it lay before it was picked up.
-  Clearing remembers just those that lay there, unless there were none. Leaving or moving a magnet,
-  or laying an experiment's poles, doesn't change what's remembered.
+  Clearing remembers just those that lay there, unless there were none. Either one forgets the
+  removal before it, even if all that's cleared is the poles of "Two poles". Leaving or moving a
+  magnet forgets nothing.
 - Proved: bringing back leaves every lying magnet as it was. Each remembered one either comes back
   with its place, kind, direction and strength to the last digit, or is still remembered, and never
-  both. One stays away only if it would be a seventh, or too close to another. Clearing and then
-  bringing back restores the magnets exactly, and in their order.
+  both. One stays away only if it would be a seventh, or too close to another. If none has been laid
+  since a clearing, they all come back, in their order.
 - Only tested: which control does which of those, when the button is disabled, that a new table
   forgets nothing, and all that bringing back does to the birds, the light and the cascades.
 
@@ -112,9 +117,9 @@ a tenth of a degree left to turn, and they aren't teetering against the field. S
 two flurries isn't rest, and nor is a slow creep. Birds can rest among left magnets, and any change
 to those wakes them.
 
-- Proved: the loop is told to stop just when the birds have been that slow for two seconds without a
-  touch, and pass the check for balance under the forces of that moment. If they fail that check,
-  the two seconds can start over.
+- Proved: the loop is told to stop just when the birds have been that slow for two seconds, with no
+  change to the hand or the controls, and pass the check for balance under the forces of that
+  moment. If they fail that check, the two seconds can start over.
 - Only tested: the check for balance itself, which is an estimate. Tests run on for a minute after
   the loop would have stopped, and no bird may turn by a quarter of a degree. A fainter drift, which
   would take many minutes to show, can be missed.
@@ -146,8 +151,8 @@ though with almost no iron a table can creep for many minutes.
 
 - Proved: no cascade is recorded while a table is settling, and a burst that begins then isn't
   recorded even if it ends afterward.
-- Proved: the birds' first rest is judged as it is for the loop, except that a touch doesn't put it
-  off.
+- Proved: the birds' first rest is judged as it is for stopping the frame loop, except that using
+  the hand or a control doesn't put it off unless the birds move.
 - Only tested: that the page ends the settling at that rest or at a change of the planet's field,
   and at nothing else.
 
@@ -157,33 +162,29 @@ magnet that lies still is part of the table, so cascades around it count. A burs
 it's under way while one is carried, left, removed or brought back, or begins within a second
 afterward.
 
-- Proved: a burst begins at a step where some bird turns faster than 4 radians a second, and ends at
-  the twentieth step in a row where none does. Unless it began during the settling, or within a
-  second of a magnet's handling, or the page has set it aside, it's recorded as it ends if at least
-  five birds are then more than 90° from where they were at its first step. Its number is exactly
-  those birds, and no other step records one.
-- Proved: once the page reports that a left magnet was handled, the burst that's under way isn't
-  recorded, and nor is one that begins in the next 120 steps, even if the chart is cleared.
-- Proved: the latest 16 are kept for the chart, and none of them is bigger than "Biggest cascade".
+- Proved: a burst begins when some bird turns faster than 4 radians (about 230°) a second, and ends
+  once none has for a sixth of a second. It's a cascade if at least five birds end it more than 90°
+  from where they began, and its number is exactly those birds. Every cascade is recorded as it
+  ends, unless it began during the settling or is set aside, and nothing else is ever recorded.
+- Proved: once the page reports that a left magnet was handled, the burst that's under way is set
+  aside, and so is one that begins in the next second, even if the chart is cleared.
+- Proved: the chart keeps only the latest 16, which can be fewer than one loop has. None of them is
+  bigger than "Biggest cascade".
 - Only tested: that the page sets aside the bursts that a pressed magnet or a storm takes part in,
-  that it reports each handling of a left magnet, and which step a number stands beside.
+  that it reports each handling of a left magnet, and which of the loop's steps a number is beside.
 
 **No red number covers another.** One that would is shifted, and stays inside the chart and near its
 step. It takes the nearest free place, and the older numbers choose first.
 
-- Proved: every number gets a patch of the chart's paper, and no two patches overlap. A number is
-  shifted only if its usual patch would overlap an older number's, or leave the paper. If there were
-  no room at all, the code would panic.
-- Only tested: that there's room for all 16, that the place is the nearest, and that the drawn text
-  fits its patch, which is measured in Chromium with one font.
+- Checked on every call: each number gets a box inside the chart, and no two boxes overlap. It's
+  proved that no other answer gets past that check. If there were no room, the code would panic.
+- Only tested: that there's room for all 16, that a number is shifted only when it has to be, and
+  that it stays near its step. So is that the drawn text fits its box, in Chromium with one font.
 
-The proofs are about calls that return, and don't rule out a panic. They stop at site/src/rules/, so
-that the page gives those rules the right birds and forces is only tested.
-
-What the page draws is only tested too. Page tests read back the birds, the flocks' ground and
-borders, the left magnets, the figures, the chart with its faint line, the lit experiment and the
-close-up. Finding whirlpools is only tested. The tests turn the chimes on, but nothing checks how
-they sound. Refusals are in a status line, but no screen reader has been tried.
+What the page draws is only tested. Page tests read back the birds, the flocks' ground and borders,
+the left magnets, the figures, the chart with its faint line, the lit experiment and the close-up.
+Finding whirlpools is only tested. The tests turn the chimes on, but nothing checks how they sound.
+Refusals are in a status line, but no screen reader has been tried.
 
 ## Where the brief was silent
 
