@@ -51,3 +51,66 @@ README.md names or implies each of these. The first two lose an arrangement for 
    Lure round the table for a minute, let the reversal end, and start another. The faint line begins
    at a field of -18%, and all of the loop before that is missing. README.md warns of this only for
    "many storms". Should a loop that ran to its end always be whole?
+
+## 2027-01-09, second review, at c93362f
+
+Two bugs, of which the first loses a user's work, and four points for the owner to decide. The code
+is the same as in the review above, whose findings aren't repeated.
+
+### What was tried
+
+- The released page in Chromium, in 19 window sizes from 320 by 256 to 2560 by 1300. Also swipes and
+  double taps, a pen, two mouse buttons at once, Esc with nothing focused, the dialog, the opening
+  demonstration, Back and Reload, and forced colors. The chimes start notes only while they're on.
+- The spec's rules, read back from 640 drawn frames on 40 tables, under storms, magnets and the
+  planet. No bird left its pin, each was in exactly one flock, every flock was in one piece and
+  agreed, and the flock figures matched. "Cascades" gave the same numbers at 4, 30 and 144 frames a
+  second.
+- The rules, run without the page: 600 scatters, 36 reversals in pairs, and 120 tables with left
+  magnets and sliders mostly at their ends. All 120 stopped within 90 seconds, and in another minute
+  no bird turned by over a quarter of a degree.
+- Not tried: another browser, a real phone, a screen reader, or listening to the chimes.
+
+### Bugs
+
+1. **On a phone, touching the blank space beside the table works controls that can't be seen.**
+   - Input: on a 390 by 664 touch screen, leave a Lure, and reverse the planet to the end. Scroll
+     until the pattern buttons are just under the table, with "The birds" below them. Tap the dark
+     space just left of the rim's "S", 19 pixels from the left and 200 from the top.
+   - Right answer: nothing happens, since nothing is drawn there.
+   - What it did: it chose the hidden "Ripples". The Lure, the birds, the loop and its 12 numbers all
+     went. A faint earlier loop goes too, and only the magnets can be brought back. Two taps on the
+     other side, at 371 and 200, choose "Two poles" twice, and then the Lure is lost as well. A swipe
+     there to scroll, with the planet's slider hidden behind it, stopped a reversal and threw the
+     field from -48% to -100%.
+   - The tap does the same at 412 by 700, 430 by 740, 600 by 700 and 600 by 900, and so does a mouse.
+     It didn't at the ticket's 390 by 800. At 600 by 700, cut-off ends of the hidden buttons and text
+     also show at the window's edges.
+2. **The ticket's case 3 fails once the page has been open for five seconds.** This one is small.
+   - Input: open the page without "reduce motion", and let the demonstration finish. Choose Comb, Tab
+     to the table, and press Down ten times and then Enter. Press Enter, Right five times, Delete,
+     Esc and "Bring back".
+   - Right answer: the comb lies 10 east of the middle, pointing east, and the row shows 18%. The
+     case says so for a freshly opened page, and it's what happens with "reduce motion".
+   - What it did: the unseen hand started at the north rim. The comb lay on that rim, about 18 north
+     and 9 east, pointing 24° south of east, and the row showed 1%. Enter with no arrows leaves a
+     magnet on the rim too. Walking back along the row misses the middle by half a press, so case 1's
+     places can't be reached that way.
+
+### For the owner to decide
+
+1. **A swipe to scroll changes any slider that it starts on.** At 390 by 800, an upright swipe from
+   the planet's slider scrolled the page, but also stopped the reversal and set the field to -52%. One
+   from Conformity changed 90% to 24%, and put out "Cascades". Chromium's plain slider does the same,
+   but here the sliders span a list that has to be scrolled. Should a scroll leave them alone?
+2. **At 100% stubbornness, two loops differ though nothing was changed.** Set it on the first table,
+   wait 20 seconds, and reverse the planet twice. The numbers began 31, 27, 30, 38, 48, and then 51,
+   38, 33, 5, 36. The caption says that the field first "turns everyone north", but 37 and then 43
+   birds still faced south. "How it works" offers the faint line to show what a magnet changed, so a
+   user would blame the magnet. From 0% to 80%, the two loops had the same numbers.
+3. **In some windows a reversal's table and chart can't be seen together.** README.md says that on
+   an upright phone the chart is scrolled into view under the table. At 360 by 640 and 375 by 553,
+   "Cascades" and "Reverse the planet" run with the whole table off the screen. At 1024 by 768 and 844
+   by 390, "Cascades" runs with the whole chart off it. Should those be covered?
+4. **With light forced colors, the chosen buttons are the hardest to read.** The chosen magnet,
+   pattern and experiment are pale gold on near white, and look like the disabled "Bring back".
