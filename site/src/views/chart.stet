@@ -53,7 +53,12 @@ fn wanted_spot(cascade: Cascade) -> Spot {
 view Label(cascade: Cascade, spot: Spot) {
   live anchor = spot.anchor(is_falling(cascade))
 
-  <text class="cascade" class.falling={is_falling(cascade)} x={@anchor.x} y={(@anchor.y + 4.0).round_to(1)}>
+  <text
+    class="cascade"
+    class.falling={is_falling(cascade)}
+    x={@anchor.x}
+    y={(@anchor.y + 4.0).round_to(1)}
+  >
     "{cascade.birds}"
   </text>
 }
