@@ -1,5 +1,8 @@
 import test_tabs { BrowserTab, css, open_blank_tab, open_tab, role, wait }
-import ./reading { left_magnets, open_page }
+import ./reading {
+  left_magnets, lit_experiments, open_page, open_touch_screen, scroll, stage, tap_window,
+  walk_and_leave,
+}
 
 with test_tabs
 
@@ -118,6 +121,30 @@ test "the keyboard reaches Bring back, and keeps its place once that's disabled"
   expect left_magnets(tab) == ["lure 10 0", "shoo -10 0"]
   tab.press("tab")
   expect tab.is_focused("Ripples")
+}
+
+fn middle_height(tab: BrowserTab, target: Str) -> F64 {
+  box = tab.bounding_box(target)
+  box.y + box.height / 2.0
+}
+
+test "a tap beside the table doesn't choose a thing to try that has scrolled behind it" {
+  set_time_limit(2m)
+  (width, height) = each((390, 664), (600, 700))
+  tab = open_touch_screen(width, height)
+  walk_and_leave(tab, "Lure", 10)
+
+  // The table moves too at first, until it reaches the top.
+  for _ in 0..2 {
+    scroll(tab, middle_height(tab, "Ripples") - middle_height(tab, stage))
+  }
+
+  level = middle_height(tab, stage)
+  expect middle_height(tab, "Ripples").is_near(level, 1.0)
+
+  for x in [19, width - 19, width - 19] { tap_window(tab, F64(x), level) }
+  expect left_magnets(tab) == ["lure 10 0"] and lit_experiments(tab).is_empty()
+  expect tab.is_disabled("Bring back")
 }
 
 test "random clicks and keys don't break the page" {

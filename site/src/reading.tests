@@ -1,5 +1,5 @@
 // Helpers for the page tests, which read the table back from its drawing.
-import test_tabs { BrowserTab, css, open_tab, wait }
+import test_tabs { BrowserTab, css, open_blank_tab, open_tab, wait }
 import ./rules/vector { Vector }
 
 pub const stage = "The table"
@@ -22,6 +22,31 @@ pub fn open_table() -> BrowserTab {
   tab = open_page()
   wait(4s)
   tab
+}
+
+// Opens the page on a touch screen, also without its demonstration.
+pub fn open_touch_screen(width: Int, height: Int) -> BrowserTab {
+  tab = open_blank_tab()
+  tab.add_touch_screen()
+  tab.set_reduced_motion(true)
+  tab.resize(width, height)
+  tab.visit("/")
+  tab.set_frame_rate(4)
+  tab
+}
+
+pub fn scrolled(tab: BrowserTab) -> F64 { -tab.bounding_box(css("html")).y }
+
+pub fn scroll(tab: BrowserTab, pixels: F64) { tab.scroll_by(css("html"), 0.0, pixels) }
+
+// Taps whatever is at this point of the window, without scrolling.
+pub fn tap_window(tab: BrowserTab, x: F64, y: F64) {
+  tab.finger_down(css("html"), x, y + scrolled(tab))
+  tab.finger_up()
+}
+
+pub fn lit_experiments(tab: BrowserTab) -> List<Text> {
+  tab.texts(css("[aria-label=Experiments] [aria-pressed=true]"))
 }
 
 // The numbers in an attribute, such as a transform or a path.

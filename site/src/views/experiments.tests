@@ -1,14 +1,10 @@
 import test_tabs { BrowserTab, css, wait }
 import ../reading {
-  birds, figure, left_magnets, magnet_row, open_page, open_table, stage, walk, walk_and_leave,
+  birds, figure, left_magnets, lit_experiments, magnet_row, open_page, open_table, stage, walk, walk_and_leave,
 }
 import ../rules/vector { Vector }
 
 with test_tabs
-
-fn current(tab: BrowserTab) -> List<Text> {
-  tab.texts(css("[aria-label=Experiments] [aria-pressed=true]"))
-}
 
 test "in Ripples the birds make one flock, and a tap in the middle reaches the rim" {
   set_time_limit(2m)
@@ -71,9 +67,9 @@ test "in Two poles the birds come to rest along the two magnets' field" {
     expect bird.facing().dot(field) > 10.0.to_radians().cos() * field.length()
   }
 
-  expect current(tab) == ["Two poles"]
+  expect lit_experiments(tab) == ["Two poles"]
   tab.click("Squares")
-  expect left_magnets(tab) == ["lure 10 0", "shoo -10 0"] and current(tab).is_empty()
+  expect left_magnets(tab) == ["lure 10 0", "shoo -10 0"] and lit_experiments(tab).is_empty()
   tab.click("Ripples")
   expect left_magnets(tab).is_empty()
 }
@@ -81,18 +77,18 @@ test "in Two poles the birds come to rest along the two magnets' field" {
 test "an experiment is lit only by choosing it, and not by matching its settings" {
   set_time_limit(2m)
   tab = open_page()
-  expect current(tab).is_empty()
+  expect lit_experiments(tab).is_empty()
   tab.type("Conformity", "100")
   tab.type("Stubbornness", "0")
-  expect current(tab).is_empty()
+  expect lit_experiments(tab).is_empty()
   for name in ["Two poles", "Ripples", "Whirlpools", "Cascades"] {
     tab.click(name)
-    expect current(tab) == [name]
+    expect lit_experiments(tab) == [name]
   }
 
   // There are none to clear.
   tab.click("Clear magnets")
-  expect current(tab) == ["Cascades"]
+  expect lit_experiments(tab) == ["Cascades"]
 }
 
 // Picks up the magnet under the hand, carries it, presses a key, and brings the hand back.
@@ -113,7 +109,7 @@ test "an experiment stays lit until the pins, temper or left magnets are changed
   carry(tab, 2, "escape")
   carry(tab, 0, "enter")
   carry(tab, -18, "enter")
-  expect current(tab) == ["Two poles"]
+  expect lit_experiments(tab) == ["Two poles"]
 
   match each(0..7) {
     0 => tab.click("New table")
@@ -125,7 +121,7 @@ test "an experiment stays lit until the pins, temper or left magnets are changed
     else => tab.click("Clear magnets")
   }
 
-  expect current(tab).is_empty()
+  expect lit_experiments(tab).is_empty()
 }
 
 test "a magnet that an experiment cleared comes back, wakes the birds and puts out the light" {
@@ -136,10 +132,10 @@ test "a magnet that an experiment cleared comes back, wakes the birds and puts o
   wait(20s)
   resting = birds(tab)
   wait(5s)
-  expect birds(tab) == resting and current(tab) == ["Ripples"]
+  expect birds(tab) == resting and lit_experiments(tab) == ["Ripples"]
   tab.click("Bring back")
   wait(1s)
-  expect birds(tab) != resting and magnet_row(tab) == "45% at 270" and current(tab).is_empty()
+  expect birds(tab) != resting and magnet_row(tab) == "45% at 270" and lit_experiments(tab).is_empty()
   wait(20s)
   expect figure(tab, "Biggest cascade") == 0
 }
@@ -150,5 +146,5 @@ test "an experiment stays lit if no magnet has room to come back" {
   walk_and_leave(tab, "Whirl", 9)
   tab.click("Two poles")
   tab.click("Bring back")
-  expect left_magnets(tab) == ["lure 10 0", "shoo -10 0"] and current(tab) == ["Two poles"]
+  expect left_magnets(tab) == ["lure 10 0", "shoo -10 0"] and lit_experiments(tab) == ["Two poles"]
 }
