@@ -111,6 +111,13 @@ reversal or end the settling. The chosen kind, the ring, the pins and the temper
 - Only tested: which control does which of those, when the button is disabled, that a new table
   forgets nothing, and all that bringing back does to the birds, the light and the cascades.
 
+**Scrolling, or touching blank space, never changes the birds or the magnets.** On an upright phone
+the controls scroll behind the table. There they neither show nor answer to a finger or a mouse, and
+Tab brings each one back into view. A press has to begin on the table or its rim.
+
+- Only tested: all of it, in Chromium. The tests check that the table's backdrop spans the window,
+  but not its color.
+
 **The frame loop stops only when the birds would have stayed still.** The birds are at rest once
 none has turned faster than about 0.3° a second for two seconds, and they're also balanced: none has
 a tenth of a degree left to turn, and they aren't teetering against the field. So a pause between

@@ -131,9 +131,10 @@ body {
     inset-block: 0.5rem auto;
     z-index: 1;
     width: min(100%, 50dvh);
-    background: #10161f;
-    box-shadow: 0 0 0 0.5rem #10161f, -5rem 0 0 0.5rem #10161f, 5rem 0 0 0.5rem #10161f;
   }
+
+  /* This spans the window, and both hides the list and takes the touches that would reach it. */
+  .backdrop { position: absolute; inset: -0.5rem calc(50% - 50vw); background: #10161f }
 
   /* Its shadow would fall on the chart. */
   .room .table .stage { box-shadow: none }

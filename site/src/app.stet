@@ -20,6 +20,7 @@ view Page() {
       <p>"Every bird is a compass needle that tugs on its neighbors. Drag a magnet across them."</p>
     </header>
     <div class="table">
+      <div class="backdrop"></div>
       <Stage/>
       <Corners/>
       <RefusalLine/>

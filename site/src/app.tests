@@ -142,6 +142,11 @@ test "a tap beside the table doesn't choose a thing to try that has scrolled beh
   level = middle_height(tab, stage)
   expect middle_height(tab, "Ripples").is_near(level, 1.0)
 
+  // No part of the list shows beside the table or above it.
+  (drawing, backdrop) = (tab.bounding_box(stage), tab.bounding_box(css(".backdrop")))
+  expect backdrop.x <= 0.0 and backdrop.x + backdrop.width >= F64(width)
+  expect backdrop.y <= 0.0 and backdrop.y + backdrop.height >= drawing.y + drawing.height
+
   for x in [19, width - 19, width - 19] { tap_window(tab, F64(x), level) }
   expect left_magnets(tab) == ["lure 10 0"] and lit_experiments(tab).is_empty()
   expect tab.is_disabled("Bring back")

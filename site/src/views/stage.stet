@@ -20,7 +20,7 @@ pub view Stage() {
     aria-label="The table"
     aria-description={keys}
     tabindex="0"
-    on.pointerdown={if event.button == 0 { input.press(event.id, place_of(event)) }}
+    on.pointerdown={if event.button == 0 and is_over_table(event) { input.press(event.id, place_of(event)) }}
     on.pointermove={input.move(event.id, place_of(event), not event.touch)}
     on.pointerup={input.release(event.id, can_hover(event))}
     on.pointercancel={input.cancel_press(event.id)}
@@ -70,9 +70,10 @@ fn place_of(event: PointerEvent) -> Vector {
   from_middle * (2.0 * outer_radius / max(event.width, 1.0))
 }
 
-fn can_hover(event: PointerEvent) -> Bool {
-  not event.touch and place_of(event).length() <= outer_radius
-}
+// The table also hears a drag that has left it, and a touch that only just missed it.
+fn is_over_table(event: PointerEvent) -> Bool { place_of(event).length() <= outer_radius }
+
+fn can_hover(event: PointerEvent) -> Bool { not event.touch and is_over_table(event) }
 
 fn handle_key(event: KeyEvent) {
   if event.alt or event.ctrl or event.meta { return }
