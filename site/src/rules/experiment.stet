@@ -13,8 +13,8 @@ pub table Experiment | pattern: Pattern | conformity: F64 | stubbornness: F64 | 
 
 // Each is ten arrow presses from the middle.
 const poles = [
-  Magnet { kind: :shoo, place: Vector { x: -200.0 } },
-  Magnet { kind: :lure, place: Vector { x: 200.0 } },
+  Magnet { kind: :shoo, place: Vector { x: -200.0 }, is_pole: true },
+  Magnet { kind: :lure, place: Vector { x: 200.0 }, is_pole: true },
 ]
 
 // Call this once the table has been cleared.

@@ -29,12 +29,19 @@ pub type LeftMagnets {
   claim every method except [remove_carried, clear, bring_back] {
     identical(@removed, old @removed)
   }
+  // A person's own magnets are only ever forgotten when another of their own is removed.
+  claim every method except [bring_back] {
+    if own_count(old @removed) > 0 and own_count(all_of(self)) >= own_count(all_of(old self)) {
+      identical(@removed, old @removed)
+    }
+  }
   // A carried magnet is one that lay there, and lies there no more. It can always go back.
   claim if @carry is some(carry) {
     is_allowed(carry.before)
       and 0 <= carry.number < carry.before.size
       and identical(@lying[..], carry.before[..carry.number] + carry.before[carry.number + 1..])
       and carry.magnet.kind == carry.before[carry.number].kind
+      and carry.magnet.is_pole == carry.before[carry.number].is_pole
       and carry.magnet.strength == 1.0
   }
 
@@ -51,6 +58,8 @@ spec fn is_allowed(magnets: [Magnet]) -> Bool {
 pub spec fn all_of(left: LeftMagnets) -> [Magnet] {
   if left.carry is some(carry) { left.lying + [carry.magnet] } else { left.lying }
 }
+
+spec fn own_count(magnets: [Magnet]) -> Int { magnets.count(magnet => not magnet.is_pole) }
 
 pub fn LeftMagnets.new() -> LeftMagnets {
   claim all_of(result).is_empty() and result.removed.is_empty()

@@ -16,6 +16,8 @@ pub data Magnet {
   place: Vector = Vector {},
   along: Vector = Vector { x: 1.0 },
   strength: F64 = 0.0,
+  // "Two poles" laid this one. Any other is a person's own, even if it's a lure or a shoo.
+  is_pole: Bool = false,
 }
 
 pub fn Magnet.field_at(self, place: Vector) -> Vector {

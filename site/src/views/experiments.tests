@@ -1,6 +1,7 @@
 import test_tabs { BrowserTab, css, wait }
 import ../reading {
-  birds, figure, left_magnets, lit_experiments, magnet_row, open_page, open_table, stage, walk, walk_and_leave,
+  birds, figure, left_magnets, lit_experiments, magnet_row, open_page, open_table, stage, walk,
+  walk_and_leave,
 }
 import ../rules/vector { Vector }
 
@@ -135,7 +136,9 @@ test "a magnet that an experiment cleared comes back, wakes the birds and puts o
   expect birds(tab) == resting and lit_experiments(tab) == ["Ripples"]
   tab.click("Bring back")
   wait(1s)
-  expect birds(tab) != resting and magnet_row(tab) == "45% at 270" and lit_experiments(tab).is_empty()
+  expect birds(tab) != resting
+    and magnet_row(tab) == "45% at 270"
+    and lit_experiments(tab).is_empty()
   wait(20s)
   expect figure(tab, "Biggest cascade") == 0
 }

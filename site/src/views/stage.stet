@@ -20,7 +20,9 @@ pub view Stage() {
     aria-label="The table"
     aria-description={keys}
     tabindex="0"
-    on.pointerdown={if event.button == 0 and is_over_table(event) { input.press(event.id, place_of(event)) }}
+    on.pointerdown={
+      if event.button == 0 and is_over_table(event) { input.press(event.id, place_of(event)) }
+    }
     on.pointermove={input.move(event.id, place_of(event), not event.touch)}
     on.pointerup={input.release(event.id, can_hover(event))}
     on.pointercancel={input.cancel_press(event.id)}
