@@ -10,16 +10,6 @@ Chromium.
     stet test           # runs the tests, some of them in Chromium
     stet release        # writes the site to site/dist
 
-## Open questions
-
-- **What should "Bring back" do when there's no room?** The ticket has every removed magnet return
-  to its place and every newer one stay, but that could make seven, or put two too close together.
-  The table's limits win. Those that fit come back, in the order that they were laid. The others
-  stay remembered, with the button still on, and a line of text says why. Moving the magnet that's
-  in the way makes room, but removing it is a new removal, which forgets them. So one that would be
-  a seventh can never come back. That's why it isn't all or nothing: after clearing six and leaving
-  one, all six would be lost.
-
 ## Using it
 
 - **Drag a magnet** across the birds. A mouse that only hovers holds it high, and weak. With the
@@ -32,6 +22,7 @@ Chromium.
   down. Letting go beyond the rim, or Delete, removes it, and **Clear magnets** removes them all.
 - **Bring back** undoes the latest removal, whether that was of one magnet, or of all those cleared
   by "Clear magnets" or by one of "Things to try". It's disabled when there's nothing to bring back.
+  While it remembers a magnet of your own, it overlooks a removal of just the poles of "Two poles".
 - **Reverse the planet** to draw a stepped loop on the chart, which takes about a minute. Each red
   number counts the birds in one cascade. Starting a reversal clears the chart and "Biggest
   cascade", but the last loop that ran to its end stays as a faint line. A stopped reversal never
@@ -95,21 +86,38 @@ back as it was.
 
 **A magnet comes back exactly as it last lay, and "Bring back" never moves or removes one that's
 lying on the table.** It has the same place and kind, a comb points as it did there, and so it pulls
-as it did. Only the latest removal is remembered. Clearing an empty table isn't one, and nor is a
+as it did. Only one removal is remembered at a time. Clearing an empty table isn't one, and nor is a
 carry that goes back, and a new table doesn't forget it. Bringing magnets back is like leaving them
 by hand: it wakes the birds, puts out a lit experiment and holds off cascades, and it doesn't stop a
 reversal or end the settling. The chosen kind, the ring, the pins and the temper stay.
 
 - Proved: removing a carried magnet remembers just that one, as it lay before it was picked up.
   Clearing remembers just those that lay there, unless there were none. Either one forgets the
-  removal before it, even if all that's cleared is the poles of "Two poles". Leaving or moving a
-  magnet forgets nothing.
+  removal before it, apart from the rule for poles below. Leaving or moving a magnet forgets
+  nothing.
 - Proved: bringing back leaves every lying magnet as it was. Each remembered one either comes back
   with its place, kind, direction and strength to the last digit, or is still remembered, and never
-  both. One stays away only if it would be a seventh, or too close to another. If none has been laid
-  since a clearing, they all come back, in their order.
+  both.
 - Only tested: which control does which of those, when the button is disabled, that a new table
   forgets nothing, and all that bringing back does to the birds, the light and the cascades.
+
+**When there's no room to bring them all back, the table's limits win.** Those that fit come back,
+in the order that they were laid. The others stay remembered, with the button still on, and a line
+of text says why. Moving a magnet that's too close makes room, and so does removing a pole for one
+of your own. Removing one of your own forgets those that wait.
+
+- Proved: one stays away only if it would be a seventh, or too close to another. If there's room for
+  them all, they all come back, in their order.
+- Only tested: that the earliest come first when there's room for only some.
+
+**Removing only the poles of "Two poles" never forgets a magnet of your own.** While any that you
+left yourself is remembered, a removal of just poles, one or both, leaves the memory as it is. Every
+other removal replaces it, so poles can be brought back when nothing of yours is remembered. A pole
+is still a pole after it's moved or brought back.
+
+- Proved: all of that, for removing a carried magnet and for clearing. No way of removing magnets
+  that's added to those later can forget one of yours, unless it takes another of yours.
+- Only tested: that the two which "Two poles" lays count as poles, and that none which you leave do.
 
 **Scrolling, or touching blank space, never changes the birds or the magnets.** On an upright phone
 the controls scroll behind the table. There they neither show nor answer to a finger or a mouse, and
@@ -220,8 +228,7 @@ Refusals are in a status line, but no screen reader has been tried.
   "New table" lays new pins, so it puts the light out.
 - **"Bring back" during a carry** first sends the carried magnet back. A press that brings none
   back, for want of room, leaves an experiment lit and holds off no cascade. A magnet that's cleared
-  in mid-carry is remembered where it lay. The poles of "Two poles" are left magnets like any
-  others, so choosing it twice makes them the latest removal.
+  in mid-carry is remembered where it lay.
 - **Red numbers** are drawn over the chart's dot, since a shifted one can land on it. Each is given
   room for a wide font, so two that nearly touch are parted too.
 

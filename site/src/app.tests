@@ -24,6 +24,8 @@ test "the explanation opens and closes" {
   expect tab.has_text(role(:dialog), "within 15° of that leader")
   expect tab.has_text(role(:dialog), "Enter leaves a magnet, picks one up or puts it down.")
   expect tab.has_text(role(:dialog), "“Bring back” undoes the latest removal")
+  expect tab.has_text(role(:dialog), "If the table is full, moving won't help")
+  expect tab.has_text(role(:dialog), "Removing one of your own magnets forgets those that wait.")
   tab.click("Back to the birds")
   expect tab.count(role(:dialog)) == 0
 }

@@ -20,7 +20,7 @@ pub data Carry { magnet: Magnet, before: List<Magnet>, number: Int }
 pub type LeftMagnets {
   pub readonly lying: List<Magnet>,
   pub readonly carry: Carry? = none,
-  // The magnets of the latest removal that haven't come back yet, each as it last lay.
+  // The magnets of the remembered removal that haven't come back yet, each as it last lay.
   pub readonly removed: List<Magnet> = [],
 }
   claim is_allowed(@lying)
@@ -164,10 +164,15 @@ pub fn LeftMagnets.remove_carried(edit self) {
   claim @carry is none and identical(@lying, old @lying)
 
   // It's remembered as it lay before it was picked up, wherever it has been carried since.
-  claim old @carry is some(was) and identical(@removed[..], [was.before[was.number]])
+  claim old @carry is some(was)
+    and if was.magnet.is_pole and own_count(old @removed) > 0 {
+      identical(@removed, old @removed)
+    } else {
+      identical(@removed[..], [was.before[was.number]])
+    }
 
   carry = @carry.take() else panic("no magnet is being carried")
-  @removed = [carry.before[carry.number]]
+  remember([carry.before[carry.number]], edit @removed)
 }
 
 pub fn LeftMagnets.clear(edit self) {
@@ -175,9 +180,21 @@ pub fn LeftMagnets.clear(edit self) {
   claim all_of(self).is_empty()
 
   // Clearing an empty table isn't a removal.
-  claim identical(@removed, if old @lying.is_empty() { old @removed } else { old @lying })
+  spec is_outranked = own_count(old @lying) == 0 and own_count(old @removed) > 0
+  claim identical(
+    @removed,
+    if old @lying.is_empty() or is_outranked { old @removed } else { old @lying },
+  )
 
-  if not @lying.is_empty() { @removed = replace(edit @lying, []) }
+  if not @lying.is_empty() { remember(replace(edit @lying, []), edit @removed) }
+}
+
+// A removal replaces the one before it, unless that would forget a person's own magnet for the sake
+// of mere poles.
+fn remember(take removal: List<Magnet>, edit removed: List<Magnet>) {
+  if removal.any(magnet => not magnet.is_pole) or removed.all(magnet => magnet.is_pole) {
+    removed = removal
+  }
 }
 
 // Brings back each removed magnet that there's room for, and goes on remembering the others. The
@@ -218,6 +235,9 @@ pub fn LeftMagnets.bring_back(edit self) -> Refusal? {
 // Clearing the table and bringing the magnets back leaves it just as it was, to the last digit.
 pub proof fn clearing_is_undone(left: LeftMagnets) {
   require left.carry is none and not left.lying.is_empty()
+
+  // Poles alone give way to a person's own magnets that are waiting.
+  require own_count(left.lying) > 0 or own_count(left.removed) == 0
   claim identical(cleared_and_brought_back(left), left.lying)
 }
 

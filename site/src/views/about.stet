@@ -33,7 +33,12 @@ pub view About(on.close) {
     <p>
       "“Bring back” undoes the latest removal: one magnet, or all those cleared by “Clear magnets” "
       "or by one of “Things to try”. Each returns just as it last lay, and any that you've left "
-      "since then stay. One that has no room waits, so move what's in its way and press again."
+      "since then stay. Removing only the poles of “Two poles” never forgets your own magnets."
+    </p>
+    <p>
+      "One that has no room waits. If another is too close, move that one and press again. If the "
+      "table is full, moving won't help, but removing a pole of “Two poles” makes room for one of "
+      "yours. Removing one of your own magnets forgets those that wait."
     </p>
     <p>
       "Cascades count around a magnet that lies still, but not while you're handling one. Reverse "

@@ -474,3 +474,20 @@ test "clearing another magnet along with the poles forgets the removal before it
   tab.click("Bring back")
   expect left_magnets(tab) == two_poles + ["whirl 0 -10"] and tab.is_disabled("Bring back")
 }
+
+test "the poles are still poles once they've come back, and a lure that's left in their place isn't" {
+  set_time_limit(2m)
+  tab = open_page()
+  for name in ["Two poles", "Clear magnets", "Bring back"] { tab.click(name) }
+  walk_and_leave(tab, "Whirl", 0)
+  for key in ["enter", "delete", "escape"] { tab.press(key) }
+  tab.click("Clear magnets")
+  tab.click("Bring back")
+  expect left_magnets(tab) == ["whirl 0 0"]
+
+  tab.click("Clear magnets")
+  walk_and_leave(tab, "Lure", 10)
+  tab.click("Clear magnets")
+  tab.click("Bring back")
+  expect left_magnets(tab) == ["lure 10 0"] and tab.is_disabled("Bring back")
+}
