@@ -1,5 +1,5 @@
 import test_tabs { BrowserTab, css, wait }
-import ../reading { DrawnBird, birds, open_table }
+import ../reading { DrawnBird, birds, lit_experiments, open_table, open_touch_screen, scrolled }
 
 with test_tabs
 
@@ -65,4 +65,35 @@ test "free birds on squares face the same way as their neighbors only if they're
     .filled_by(all.size - 1, i => all[i].facing().dot(all[i + 1].facing()))
     .count(it => it > 0.8)
   expect (alike > all.size * 3 / 4) == is_alike
+}
+
+// Puts a finger on a slider, this share of the way along it, and moves it by `x` and `y` pixels.
+// The finger stays down. The result is how far the page had scrolled when it landed.
+fn swipe(tab: BrowserTab, slider: Str, share: F64, x: F64, y: F64) -> F64 {
+  box = tab.bounding_box(slider)
+  tab.finger_down(slider, box.width * share, box.height / 2.0)
+  before = scrolled(tab)
+  tab.finger_move(slider, box.width * share + x, box.height / 2.0 + y)
+  before
+}
+
+test "a swipe that scrolls leaves a slider, a reversal and a lit experiment alone" {
+  set_time_limit(5m)
+  tab = open_touch_screen(390, 800)
+  tab.tap("Cascades")
+  wait(10s)
+  for slider in ["Planet's field", "Conformity"] {
+    before = swipe(tab, slider, 0.25, 0.0, -100.0)
+    tab.finger_up()
+    expect scrolled(tab) > before + 50.0 and tab.is_visible("Stop reversing")
+  }
+
+  expect tab.value("Conformity") == "90" and lit_experiments(tab) == ["Cascades"]
+  wait(50s)
+  expect tab.is_visible("Reverse the planet")
+  expect tab.texts(css(".cascade")).join(" ") == "88 58 94 48 88 58 94 48"
+
+  _ = swipe(tab, "Conformity", 0.9, -0.9 * tab.bounding_box("Conformity").width, 0.0)
+  tab.finger_up()
+  expect tab.texts(css(".left .slider b")) == ["0%", "50%"] and lit_experiments(tab).is_empty()
 }
