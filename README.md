@@ -121,7 +121,9 @@ is still a pole after it's moved or brought back.
 
 **Scrolling, or touching blank space, never changes the birds or the magnets.** On an upright phone
 the controls scroll behind the table. There they neither show nor answer to a finger or a mouse, and
-Tab brings each one back into view. A press has to begin on the table or its rim.
+Tab brings each one back into view. A press has to begin on the table or its rim. A swipe that
+scrolls leaves alone the slider that it starts on, so a finger sets a slider only once it lifts or
+goes sideways.
 
 - Only tested: all of it, in Chromium. The tests check that the table's backdrop spans the window,
   but not its color.
