@@ -1,4 +1,4 @@
-import test_tabs { BrowserTab, css, open_blank_tab, open_tab, role, wait }
+import test_tabs { BoundingBox, BrowserTab, css, open_blank_tab, open_tab, role, wait }
 import ./reading {
   left_magnets, lit_experiments, open_page, open_touch_screen, scroll, scrolled, stage, tap_window,
   walk_and_leave,
@@ -60,11 +60,8 @@ test "the table and its corner buttons are all on the first screen, in a window 
   for width in [320, 568, 667, 700, 1149, 1150, 1920] {
     for height in [320, 480, 560, 660, 1300] {
       tab.resize(width, height)
-      is_in_sight = tab.bounding_boxes(css(".stage, .corner")).all(box => {
-        0.0 <= box.x <= F64(width) - box.width and 0.0 <= box.y <= F64(height) - box.height
-      })
-
-      if not is_in_sight { cut_off.push((width, height)) }
+      boxes = tab.bounding_boxes(css(".stage, .corner"))
+      if not boxes.all(box => is_in_window(box, width, height)) { cut_off.push((width, height)) }
     }
   }
 
@@ -91,6 +88,36 @@ fn expect_table_and_chart_in_sight(tab: BrowserTab) {
   (drawing, chart) = (tab.bounding_box("The table"), tab.bounding_box(css(".chart")))
   expect drawing.width > 350.0 and chart.width > 350.0
   expect drawing.y >= 0.0 and drawing.y + drawing.height + 8.0 <= chart.y <= 800.0 - chart.height
+}
+
+fn is_in_window(box: BoundingBox, width: Int, height: Int) -> Bool {
+  0.0 <= box.x <= F64(width) - box.width and 0.0 <= box.y <= F64(height) - box.height
+}
+
+// Both are whole and in the window, and neither the table nor its backdrop covers the chart.
+fn shows_table_and_chart(tab: BrowserTab, width: Int, height: Int) -> Bool {
+  chart = tab.bounding_box(css(".chart"))
+  is_in_window(tab.bounding_box(stage), width, height)
+    and is_in_window(chart, width, height)
+    and not tab.bounding_boxes(css(".stage, .backdrop")).any(box => box.overlaps(chart))
+    and not tab.overflows_horizontally(css("html"))
+}
+
+test "starting a reversal brings the table and the chart into sight, on small screens too" {
+  set_time_limit(2m)
+  (width, height) = each((320, 550), (360, 640), (375, 553), (600, 700), (844, 390), (1024, 768))
+  tab = open_touch_screen(width, height)
+  tab.tap(each("Cascades", "Reverse the planet"))
+  wait(3s)
+  expect tab.is_visible("Stop reversing") and shows_table_and_chart(tab, width, height)
+}
+
+test "a small phone shows why a magnet can't come back" {
+  set_time_limit(2m)
+  tab = open_touch_screen(320, 640)
+  for name in ["Two poles", "Two poles", "Bring back"] { tab.tap(name) }
+  line = css(".refusal span", text: "Too close to another to come back.")
+  expect is_in_window(tab.bounding_box(line), 320, 640)
 }
 
 test "on a phone, a tap brings the magnets back, and the table and chart still fit together" {
