@@ -120,6 +120,51 @@ test "a small phone shows why a magnet can't come back" {
   expect is_in_window(tab.bounding_box(line), 320, 640)
 }
 
+// These are the corners of the two ranges that README.md promises, and the sizes on either side of
+// each change of layout within them.
+const covered_windows = [
+  (320, 550), (320, 900), (549, 550), (599, 600), (600, 900), (360, 559), (360, 560),
+  (740, 360), (740, 739), (1149, 360), (1149, 1148), (1150, 360), (1150, 1149), (2560, 1300),
+]
+
+// Reversals follow each other quickly here, so most start while the last is still winding up.
+test "every reversal brings the table and the chart into sight, in all the windows that are covered" {
+  set_time_limit(5m)
+  (button, pixels) =
+    each(("Cascades", -5000.0), ("Cascades", 5000.0), ("Reverse the planet", 5000.0))
+  tab = open_page()
+  tab.set_frame_rate(2)
+  var cut_off = List<(Int, Int)>()
+  for (width, height) in covered_windows {
+    tab.resize(width, height)
+    if not tab.is_visible(button) { tab.click("Stop reversing") }
+    tab.focus(button)
+    scroll(tab, pixels)
+    tab.press("enter")
+    wait(1s)
+    if not shows_table_and_chart(tab, width, height) { cut_off.push((width, height)) }
+  }
+
+  expect cut_off == []
+}
+
+test "a refusal's line is in sight in all the windows that are covered, however they're scrolled" {
+  set_time_limit(5m)
+  tab = open_page()
+  for name in ["Two poles", "Two poles", "Bring back"] { tab.click(name) }
+  var cut_off = List<(Int, Int)>()
+  for (width, height) in covered_windows {
+    tab.resize(width, height)
+    for pixels in [-5000.0, 5000.0] {
+      scroll(tab, pixels)
+      line = tab.bounding_box(css(".refusal span"))
+      if not is_in_window(line, width, height) { cut_off.push((width, height)) }
+    }
+  }
+
+  expect cut_off == []
+}
+
 test "on a phone, a tap brings the magnets back, and the table and chart still fit together" {
   set_time_limit(2m)
   tab = open_blank_tab()
