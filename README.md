@@ -128,6 +128,16 @@ goes sideways.
 - Only tested: all of it, in Chromium. The tests check that the table's backdrop spans the window,
   but not its color.
 
+**Starting a reversal brings the whole table and the whole chart into sight,** whether by "Reverse
+the planet" or by "Cascades". The page scrolls half a second later, so that a double click lands on
+one button. A refusal's line lies on the table, which stays in sight however the page is scrolled.
+This covers upright windows from 320 by 550 to 600 by 900, and sideways ones from 740 by 360 up.
+
+- Not covered: upright windows that are under 320 wide, under 550 high or over 600 wide, such as a
+  tablet's, and sideways ones that are under 740 wide or under 360 high. In those the table or the
+  chart can be off the screen, and so can a refusal. Upright ones over 900 high aren't tested.
+- Only tested: all of it, in Chromium, at twenty sizes that include the corners of both ranges.
+
 **The frame loop stops only when the birds would have stayed still.** The birds are at rest once
 none has turned faster than about 0.3° a second for two seconds, and they're also balanced: none has
 a tenth of a degree left to turn, and they aren't teetering against the field. So a pause between
@@ -217,9 +227,9 @@ Refusals are in a status line, but no screen reader has been tried.
 - **A cascade** is a burst of flapping in which at least five birds turn by more than 90°. A burst
   that a pressed magnet or a storm takes part in isn't counted, and nor is one that begins while a
   new table is settling.
-- **A reversal** slows almost to a stop while birds are flipping, which keeps its steps upright. On
-  an upright phone, starting one scrolls the chart into view under the table. The faint line is the
-  loop as it stood at its end, so it lacks its start if many storms had pushed that off the chart.
+- **A reversal** slows almost to a stop while birds are flipping, which keeps its steps upright. The
+  faint line is the loop as it stood at its end, so it lacks its start if many storms had pushed
+  that off the chart.
 - **"Leave a magnet" is good for one try,** even if that's refused, but a cancelled touch doesn't
   use it up. While it's on, nothing is picked up, and a press by Space leaves a magnet too.
   Otherwise Space only presses the hand's magnet, even over a left one.

@@ -125,7 +125,7 @@ body {
 }
 
 /* If there's room, that list scrolls under the table, so the birds are in sight of every control. */
-@media (width < 620px) and (height > 640px) {
+@media (width < 620px) and (height >= 550px) {
   .table {
     position: sticky;
     inset-block: 0.5rem auto;
@@ -138,6 +138,9 @@ body {
 
   /* Its shadow would fall on the chart. */
   .room .table .stage { box-shadow: none }
+
+  /* The whole chart fits in the half of the window that's left. */
+  .chart { max-height: calc(50dvh - 1.75rem) }
 
   body { background: #10161f }
 

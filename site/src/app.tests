@@ -112,6 +112,20 @@ test "starting a reversal brings the table and the chart into sight, on small sc
   expect tab.is_visible("Stop reversing") and shows_table_and_chart(tab, width, height)
 }
 
+test "the page stays where it is for both halves of a double click on Cascades" {
+  set_time_limit(2m)
+  tab = open_page()
+  tab.resize(1024, 768)
+  tab.click("Cascades")
+  wait(300ms)
+  expect scrolled(tab) == 0.0
+  tab.pointer_down()
+  tab.pointer_up()
+  wait(1s)
+  expect scrolled(tab) > 100.0 and shows_table_and_chart(tab, 1024, 768)
+  expect lit_experiments(tab) == ["Cascades"]
+}
+
 test "a small phone shows why a magnet can't come back" {
   set_time_limit(2m)
   tab = open_touch_screen(320, 640)
@@ -159,6 +173,7 @@ test "a refusal's line is in sight in all the windows that are covered, however 
       scroll(tab, pixels)
       line = tab.bounding_box(css(".refusal span"))
       if not is_in_window(line, width, height) { cut_off.push((width, height)) }
+      expect not tab.bounding_boxes(css(".corner")).any(button => button.overlaps(line))
     }
   }
 
@@ -227,7 +242,7 @@ test "a tap beside the table doesn't choose a thing to try that has scrolled beh
 }
 
 // The controls scroll under the table in these windows.
-const upright_phones = [(390, 664), (600, 900)]
+const upright_phones = [(320, 550), (390, 664), (600, 900)]
 
 // All that the controls and the close-up say, and where the left magnets are. No time passes
 // between two steps of a test, so only a step can change it.

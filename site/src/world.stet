@@ -35,6 +35,9 @@ pub var trace = Trace()
 pub var cascades = Cascades()
 var rest = Rest()
 
+// This tells one reversal from the next, even if there's no pause between them.
+pub var reversal_count = 0
+
 // A loop that runs to its end is kept, and becomes the chart's faint line at the next reversal.
 var finished_loop: Trace? = none
 pub var earlier_loop: Trace? = none
@@ -156,9 +159,14 @@ fn change_planet(strength: F64) {
 
 pub fn toggle_reversal() {
   input.end_demo()
-  if @reversal is none { @earlier_loop = @finished_loop }
-  @reversal = if @reversal is none { Reversal {} } else { none }
+  if @reversal is none { start_reversal() } else { @reversal = none }
   @rest.touch()
+}
+
+fn start_reversal() {
+  @earlier_loop = @finished_loop
+  @reversal = Reversal {}
+  @reversal_count += 1
 }
 
 pub fn arrange(chosen: Pattern) {
@@ -182,7 +190,7 @@ pub fn set_up(experiment: Experiment) {
   @forces.planet = experiment.planet
   experiment.lay_magnets(edit @forces.left)
   @lit = experiment
-  if experiment == :cascades { @reversal = Reversal {} }
+  if experiment == :cascades { start_reversal() }
 }
 
 // No bird moves to another pin. The old ones go with their pins, and new ones come.

@@ -1,4 +1,4 @@
-.chart { display: block; width: 100% }
+.chart { display: block; width: 100%; scroll-margin-block: 0.25rem }
 .paper { fill: #f3ecdc }
 .grid { stroke: #e2d8c0 }
 .axes { stroke: #bfb08c }

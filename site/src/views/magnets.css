@@ -11,7 +11,8 @@
 .carried .base { fill: var(--brass); stroke: #27304a }
 .beyond-rim { opacity: 0.45 }
 
-.refusal { position: absolute; inset: auto 0 0; margin: 0; text-align: center; pointer-events: none }
+/* On a small table it takes two lines, to stay between the corner buttons. */
+.refusal { position: absolute; inset: auto 2.75rem 0; margin: 0; text-align: center; pointer-events: none }
 
 .refusal span {
   display: inline-block;

@@ -13,15 +13,19 @@ table caption(leg: Leg?) -> Str {
   some(:easing_off)  => "The field fades, but the birds remember."
 }
 
-// In these windows, style.css has the controls scroll under the table.
-const upright_phone = "(width < 620px) and (height > 640px)"
+// In these windows, style.css keeps the table in sight while the controls scroll.
+const table_stays = "(width < 620px) and (height >= 550px), "
+  + "(width >= 700px) and (orientation: landscape), (width >= 1150px)"
 
 pub view Planet() {
-  // On a phone, a button that starts a reversal can be in sight while the chart isn't.
+  // A button that starts a reversal can be in sight while the chart isn't.
   task show_chart {
-    run while world.reversal?.leg == :winding_up
+    run while world.reversal is not none
+    restart on world.reversal_count
 
-    if Window.matches_media(upright_phone) { Window.scroll_into_view("chart") }
+    // Otherwise the second half of a double click would land on some other control.
+    await sleep(500ms)
+    if Window.matches_media(table_stays) { Window.scroll_into_view("chart") }
   }
 
   <section>
