@@ -1,7 +1,7 @@
 import test_tabs { BrowserTab, becomes_true, css, open_blank_tab, open_tab, wait }
 import ./reading {
-  DrawnBird, birds, is_magnet_pressed, magnet_place, numbers_of, open_page, open_table, pixel,
-  point_at, stage,
+  DrawnBird, birds, is_magnet_pressed, left_magnets, magnet_place, magnet_row, numbers_of,
+  open_page, open_table, pixel, point_at, stage, walk, walk_and_leave,
 }
 
 with test_tabs
@@ -148,6 +148,28 @@ test "a key takes the magnet over from the demonstration, and so does a reversal
   expect (held is not none) == is_key and not is_magnet_pressed(tab)
   wait(3s)
   expect magnet_place(tab) == held
+}
+
+// Opens the page with its demonstration, which runs from 1.5 to 4.7 seconds.
+fn watch_for(time: Duration) -> BrowserTab {
+  tab = open_tab("/")
+  tab.set_frame_rate(10)
+  wait(time)
+  tab
+}
+
+test "the keys start from the middle once the demonstration has finished" {
+  set_time_limit(2m)
+  tab = watch_for(6s)
+  walk_and_leave(tab, "Comb", 0, east: 10)
+  expect left_magnets(tab) == ["comb 0 10"] and magnet_row(tab) == "18% at 90"
+}
+
+test "Enter in mid-demonstration leaves a magnet in the middle" {
+  set_time_limit(2m)
+  tab = watch_for(3s)
+  tab.press_in(stage, "enter")
+  expect numbers_of(tab, ".left-magnet.lure", "transform") == [0.0, 0.0, 0.0]
 }
 
 test "there's no demonstration for someone who has asked for less motion" {
