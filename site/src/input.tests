@@ -1,7 +1,7 @@
 import test_tabs { BrowserTab, becomes_true, css, open_blank_tab, open_tab, wait }
 import ./reading {
   DrawnBird, birds, is_magnet_pressed, left_magnets, magnet_place, magnet_row, numbers_of,
-  open_page, open_table, pixel, point_at, stage, walk, walk_and_leave,
+  open_page, open_table, pixel, point_at, stage, walk_and_leave,
 }
 
 with test_tabs
@@ -170,6 +170,64 @@ test "Enter in mid-demonstration leaves a magnet in the middle" {
   tab = watch_for(3s)
   tab.press_in(stage, "enter")
   expect numbers_of(tab, ".left-magnet.lure", "transform") == [0.0, 0.0, 0.0]
+}
+
+// Where the hand's comb and any left one are, and how they point, after each key.
+fn combs_after(tab: BrowserTab, keys: [Str]) -> List<List<F64>> {
+  tab.click("Comb")
+  var drawn = List<List<F64>>()
+  for key in keys {
+    tab.press_in(stage, key)
+    wait(100ms)
+    for selector in [".magnet", ".left-magnet"] {
+      if tab.count(css(selector)) == 1 { drawn.push(numbers_of(tab, selector, "transform")) }
+    }
+  }
+
+  drawn
+}
+
+test "however the demonstration ends, the keys do just what they'd have done without it" {
+  set_time_limit(5m)
+  keys = each(["enter", "left"], ["space", "enter"], ["up", "enter"])
+  expected = combs_after(open_page(), keys)
+  expect expected.size >= 2
+  tab = watch_for(2500ms)
+  match each(0..5) {
+    0 => wait(4s)
+    1 => tab.press_in(stage, "escape")
+    2 => tab.click("Reverse the planet")
+    3 => tab.click("New table")
+    // The first key ends it.
+    else => {}
+  }
+
+  expect combs_after(tab, keys) == expected
+}
+
+test "the keys go on from wherever a pointer has moved the hand since the demonstration" {
+  set_time_limit(2m)
+  tab = watch_for(2s)
+  if each(true, false) {
+    point_at(tab, -200.0, 100.0)
+  } else {
+    at = pixel(tab, -200.0, 100.0)
+    tab.finger_down(stage, at.x, at.y)
+    tab.finger_up()
+  }
+
+  tab.press_in(stage, "right")
+  tab.press("enter")
+  expect left_magnets(tab) == ["lure -9 5"]
+}
+
+test "the demonstration's magnet fades where it ends, and doesn't sweep back" {
+  set_time_limit(2m)
+  tab = watch_for(4500ms)
+  tab.set_frame_rate(60)
+  expect magnet_place(tab) is not none
+  always(() => (magnet_place(tab)?.x else 410.0) > 250.0, () => wait(1s))
+  expect magnet_place(tab) is none
 }
 
 test "there's no demonstration for someone who has asked for less motion" {
