@@ -14,7 +14,8 @@ Chromium.
 
 - **Drag a magnet** across the birds. A mouse that only hovers holds it high, and weak. With the
   keyboard, Tab to the table: the arrows move the magnet, Space presses it, and Esc puts it away.
-  Even the quickest tap presses it for a tenth of a second.
+  Even the quickest tap presses it for a tenth of a second. However the opening demonstration ends,
+  the keys start from the middle, unless you've moved the magnet yourself.
 - **Leave a magnet** makes the next press or drag leave one of the chosen kind where it's let go.
   The button again, or Esc, cancels. Enter on the table leaves one where the hand is. A comb keeps
   the way that it pointed.

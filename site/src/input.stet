@@ -55,9 +55,26 @@ pub fn end_demo() {
   @is_demo_on = false
 }
 
+// Until a person has moved the hand, it's wherever the demonstration left it.
+var was_moved = false
+
+fn take_by_pointer() {
+  end_demo()
+  @was_moved = true
+}
+
+// The keys start from the middle, as if there had been no demonstration.
+fn take_by_key() {
+  end_demo()
+  if @was_moved { return }
+  @was_moved = true
+  @hand = Hand {}
+  world.reset_magnet()
+}
+
 pub fn press(pointer: Int, place: Vector) {
   if @presser is not none { return }
-  end_demo()
+  take_by_pointer()
   @presser = pointer
   @presser_place = place
   if @is_carrying {
@@ -95,7 +112,7 @@ pub fn move(pointer: Int, place: Vector, can_hover: Bool) {
 
     @presser_place = place
   } else if @presser is none and can_hover {
-    end_demo()
+    take_by_pointer()
     @hand = Hand { ..@hand, place, hold: if @is_carrying { :carrying } else { :high } }
   }
 }
@@ -127,14 +144,14 @@ pub fn lose_focus() {
 }
 
 pub fn nudge(direction: Vector) {
-  end_demo()
+  take_by_key()
   @hand.place = (@hand.place + direction * key_stride).limited_to(table_radius)
   if @hand.hold == :away { @hand.hold = :high }
 }
 
 pub fn toggle_press() {
   if @is_carrying { return }
-  end_demo()
+  take_by_key()
   if @hand.hold == :pressed {
     if @leaving == :with_this_press { leave_magnet() }
     @hand.hold = :high
@@ -150,7 +167,7 @@ pub fn toggle_leaving() {
 }
 
 pub fn enter() {
-  end_demo()
+  take_by_key()
 
   // As for Space, a drag may have left the hand out of sight beyond the rim.
   if @hand.hold == :away { @hand.place = @hand.place.limited_to(table_radius) }

@@ -9,7 +9,7 @@ import ./rules/flocks { Flocks }
 import ./rules/hand { Hold, arrived, follow, glide_toward }
 import ./rules/layout { Layout }
 import ./rules/left_magnets { Refusal }
-import ./rules/magnet { Kind }
+import ./rules/magnet { Kind, Magnet }
 import ./rules/pattern { Pattern }
 import ./rules/rest { Rest }
 import ./rules/reversal { Reversal }
@@ -80,6 +80,9 @@ pub fn set_stubbornness(share: F64) {
   if share != @forces.stubbornness { @lit = none }
   @forces.stubbornness = share
 }
+
+// The hand's magnet is as it was when the page opened, so it won't sweep in from anywhere.
+pub fn reset_magnet() { @forces.magnet = Magnet { kind: @forces.magnet.kind } }
 
 pub fn bring_magnet_down(place: Vector) {
   @forces.magnet.place = place
