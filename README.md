@@ -92,10 +92,9 @@ carry that goes back, and a new table doesn't forget it. Bringing magnets back i
 by hand: it wakes the birds, puts out a lit experiment and holds off cascades, and it doesn't stop a
 reversal or end the settling. The chosen kind, the ring, the pins and the temper stay.
 
-- Proved: removing a carried magnet remembers just that one, as it lay before it was picked up.
-  Clearing remembers just those that lay there, unless there were none. Either one forgets the
-  removal before it, apart from the rule for poles below. Leaving or moving a magnet forgets
-  nothing.
+- Proved: apart from the rule for poles below, removing a carried magnet remembers just that one, as
+  it lay before it was picked up, and clearing remembers just those that lay there, unless there
+  were none. Either one forgets the removal before it. Leaving or moving a magnet forgets nothing.
 - Proved: bringing back leaves every lying magnet as it was. Each remembered one either comes back
   with its place, kind, direction and strength to the last digit, or is still remembered, and never
   both.
@@ -116,8 +115,8 @@ left yourself is remembered, a removal of just poles, one or both, leaves the me
 other removal replaces it, so poles can be brought back when nothing of yours is remembered. A pole
 is still a pole after it's moved or brought back.
 
-- Proved: all of that, for removing a carried magnet and for clearing. No way of removing magnets
-  that's added to those later can forget one of yours, unless it takes another of yours.
+- Proved: all of that, for removing a carried magnet and for clearing. Any other method that's added
+  to the left magnets later can't forget one of yours either, unless it removes another of yours.
 - Only tested: that the two which "Two poles" lays count as poles, and that none which you leave do.
 
 **Scrolling, or touching blank space, never changes the birds or the magnets.** On an upright phone
@@ -128,6 +127,8 @@ goes sideways.
 
 - Only tested: all of it, in Chromium. The tests check that the table's backdrop spans the window,
   but not its color.
+- The browser still gives a tap that only just misses a button or a slider that's in sight to that
+  control, as it does on any page.
 
 **Starting a reversal brings the whole table and the whole chart into sight,** whether by "Reverse
 the planet" or by "Cascades". The page scrolls half a second later, so that a double click lands on
