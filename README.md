@@ -230,21 +230,31 @@ Refusals are in a status line, but no screen reader has been tried.
   that a pressed magnet or a storm takes part in isn't counted, and nor is one that begins while a
   new table is settling.
 - **A reversal** slows almost to a stop while birds are flipping, which keeps its steps upright. The
-  faint line is the loop as it stood at its end, so it lacks its start if many storms had pushed
-  that off the chart.
+  faint line is the loop as it stood at its end.
 - **"Leave a magnet" is good for one try,** even if that's refused, but a cancelled touch doesn't
   use it up. While it's on, nothing is picked up, and a press by Space leaves a magnet too.
   Otherwise Space only presses the hand's magnet, even over a left one.
 - **A carried magnet** takes the place of the hand's, and may pass over the others. A comb swings to
   point the way that it's carried. Letting go removes it once its center is on the brass or beyond,
   where it fades. Enter never removes one, and Delete or Backspace removes only a carried one.
-- **An experiment stays lit** through a refusal, or a carry that ends with the magnet as it was.
+- **An experiment stays lit** through a refusal, or a carry that goes back or never moves.
   "New table" lays new pins, so it puts the light out.
 - **"Bring back" during a carry** first sends the carried magnet back. A press that brings none
   back, for want of room, leaves an experiment lit and holds off no cascade. A magnet that's cleared
   in mid-carry is remembered where it lay.
 - **Red numbers** are drawn over the chart's dot, since a shifted one can land on it. Each is given
   room for a wide font, so two that nearly touch are parted too.
+
+## Known limits
+
+- A pole that's carried away and back to the same place can put out "Two poles".
+- Long sweeping during a reversal, like many storms, can erase the start of its loop, and so of the
+  faint line that it leaves.
+- A loop with over 16 cascades loses its first numbers, which may include its biggest.
+- At 100% stubbornness the field doesn't turn every bird north, so two loops can differ with nothing
+  changed.
+- If the table is full of your own magnets, those that wait can't come back.
+- A review found the chosen buttons hard to read in light forced colors.
 
 ## The code
 
