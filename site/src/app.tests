@@ -1,8 +1,7 @@
 import test_tabs { BoundingBox, BrowserTab, css, open_blank_tab, open_tab, role, wait }
-import ./reading {
-  left_magnets, lit_experiments, open_page, open_touch_screen, scroll, scrolled, stage, tap_window,
-  walk_and_leave,
-}
+import ./tests/helpers/acting { scroll, tap_window, walk_and_leave }
+import ./tests/helpers/looking { left_magnets, lit_experiments, scrolled, stage }
+import ./tests/helpers/opening { open_page, open_touch_screen }
 
 with test_tabs
 

@@ -1,8 +1,9 @@
 // When a new table's settling ends, and what's counted before and after that.
 import random
 import test_tabs { BrowserTab, css, wait }
-import ./reading { birds, figure, open_page, point_at, stage, walk, walk_and_leave }
-import ./rules/pattern { Pattern }
+import ./tests/helpers/acting { point_at, walk, walk_and_leave }
+import ./tests/helpers/looking { birds, figure, stage }
+import ./tests/helpers/opening { open_page }
 
 with test_tabs
 

@@ -1,5 +1,6 @@
 import test_tabs { BrowserTab, css, wait }
-import ../reading { birds, numbers_of, open_table, ring_place, stage }
+import ../tests/helpers/looking { birds, numbers_of, ring_place, stage }
+import ../tests/helpers/opening { open_table }
 
 with test_tabs
 

@@ -1,9 +1,8 @@
 import test_tabs { BrowserTab, css, wait }
-import ../reading {
-  birds, figure, left_magnets, lit_experiments, magnet_row, open_page, open_table, stage, walk,
-  walk_and_leave,
-}
 import ../rules/vector { Vector }
+import ../tests/helpers/acting { walk, walk_and_leave }
+import ../tests/helpers/looking { birds, figure, left_magnets, lit_experiments, magnet_row, stage }
+import ../tests/helpers/opening { open_page, open_table }
 
 with test_tabs
 

@@ -1,10 +1,12 @@
 import random
 import test_tabs { BrowserTab, css, open_blank_tab, wait }
-import ../reading {
-  birds, figure, is_magnet_pressed, left_magnets, magnet_place, magnet_row, numbers_of, open_page,
-  pixel, point_at, ring_place, stage, walk, walk_and_leave,
-}
 import ../rules/vector { Vector }
+import ../tests/helpers/acting { point_at, walk, walk_and_leave }
+import ../tests/helpers/looking {
+  birds, figure, is_magnet_pressed, left_magnets, magnet_place, magnet_row, numbers_of, pixel,
+  ring_place, stage,
+}
+import ../tests/helpers/opening { open_page }
 
 with test_tabs
 

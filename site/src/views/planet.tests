@@ -1,6 +1,8 @@
 import test_tabs { BrowserTab, becomes_true, css, wait }
-import ../reading { birds, figure, left_magnets, numbers_of, open_page, open_table, walk_and_leave }
 import ../rules/trace { Reading }
+import ../tests/helpers/acting { walk_and_leave }
+import ../tests/helpers/looking { birds, figure, left_magnets, numbers_of }
+import ../tests/helpers/opening { open_page, open_table }
 
 with test_tabs
 

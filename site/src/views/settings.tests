@@ -1,7 +1,7 @@
 import test_tabs { BrowserTab, css, wait }
-import ../reading {
-  DrawnBird, birds, lit_experiments, open_table, open_touch_screen, scroll, scrolled,
-}
+import ../tests/helpers/acting { scroll }
+import ../tests/helpers/looking { DrawnBird, birds, lit_experiments, scrolled }
+import ../tests/helpers/opening { open_table, open_touch_screen }
 
 with test_tabs
 

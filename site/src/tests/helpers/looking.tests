@@ -1,6 +1,6 @@
-// Helpers for the page tests, which read the table back from its drawing.
-import test_tabs { BrowserTab, css, open_blank_tab, open_tab, wait }
-import ./rules/vector { Vector }
+// Helpers that read back what the page shows. None of them changes it.
+import test_tabs { BrowserTab, css }
+import ../../rules/vector { Vector }
 
 pub const stage = "The table"
 
@@ -9,41 +9,7 @@ const stage_units = 912.0
 
 pub data DrawnBird { place: Vector, degrees: F64 }
 
-// Opens the page without its demonstration. Few frames are drawn, to keep the tests quick.
-pub fn open_page() -> BrowserTab {
-  tab = open_tab("/")
-  tab.press_in(stage, "escape")
-  tab.set_frame_rate(10)
-  tab
-}
-
-// Opens the page, and waits out the birds' first flurry. They aren't at rest yet.
-pub fn open_table() -> BrowserTab {
-  tab = open_page()
-  wait(4s)
-  tab
-}
-
-// Opens the page on a touch screen, also without its demonstration.
-pub fn open_touch_screen(width: Int, height: Int) -> BrowserTab {
-  tab = open_blank_tab()
-  tab.add_touch_screen()
-  tab.set_reduced_motion(true)
-  tab.resize(width, height)
-  tab.visit("/")
-  tab.set_frame_rate(4)
-  tab
-}
-
 pub fn scrolled(tab: BrowserTab) -> F64 { -tab.bounding_box(css("html")).y }
-
-pub fn scroll(tab: BrowserTab, pixels: F64) { tab.scroll_by(css("html"), 0.0, pixels) }
-
-// Taps whatever is at this point of the window, without scrolling.
-pub fn tap_window(tab: BrowserTab, x: F64, y: F64) {
-  tab.finger_down(css("html"), x, y + scrolled(tab))
-  tab.finger_up()
-}
 
 pub fn lit_experiments(tab: BrowserTab) -> List<Text> {
   tab.texts(css("[aria-label=Experiments] [aria-pressed=true]"))
@@ -93,11 +59,6 @@ pub fn pixel(tab: BrowserTab, x: F64, y: F64) -> Vector {
   Vector { x: x / stage_units + 0.5, y: y / stage_units + 0.5 } * width
 }
 
-pub fn point_at(tab: BrowserTab, x: F64, y: F64) {
-  at = pixel(tab, x, y)
-  tab.point_at(stage, at.x, at.y)
-}
-
 // The number that the census shows with this label.
 pub fn figure(tab: BrowserTab, label: Str) -> Int {
   at = tab.texts(css(".figures dt")).find(label) else panic("there's no figure for {label}")
@@ -115,26 +76,6 @@ pub fn left_magnets(tab: BrowserTab) -> List<Text> {
       "{kind[0]} {presses[0]} {presses[1]}"
     })
     .sorted()
-}
-
-// Moves the hand by this many arrow presses.
-pub fn walk(tab: BrowserTab, north: Int, east: Int = 0) {
-  tab.focus(stage)
-  for _ in 0..north.abs() {
-    tab.press(if north > 0 { "right" } else { "left" })
-  }
-
-  for _ in 0..east.abs() {
-    tab.press(if east > 0 { "down" } else { "up" })
-  }
-}
-
-// Walks on from where the hand is, leaves a magnet there, and puts the hand's magnet away.
-pub fn walk_and_leave(tab: BrowserTab, kind: Str, north: Int, east: Int = 0) {
-  tab.click(kind)
-  walk(tab, north, east: east)
-  tab.press("enter")
-  tab.press("escape")
 }
 
 // The close-up's "Magnet" row, and its arrow's bearing if it has one.
