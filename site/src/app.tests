@@ -1,4 +1,4 @@
-import test_tabs { BoundingBox, BrowserTab, css, open_blank_tab, open_tab, role, wait }
+import test_tabs { BoundingBox, BrowserTab, css, open_tab, role, wait }
 import ./tests/helpers/acting { scroll, tap_window, walk_and_leave }
 import ./tests/helpers/looking { left_magnets, lit_experiments, scrolled, stage }
 import ./tests/helpers/opening { open_page, open_touch_screen }
@@ -71,34 +71,26 @@ test "a phone shows the whole table and the whole chart during a reversal, howev
   set_time_limit(2m)
   (button, pixels) =
     each(("Reverse the planet", 1.0), ("Reverse the planet", 600.0), ("Cascades", 800.0))
-  tab = open_blank_tab()
-  tab.add_touch_screen()
-  tab.resize(390, 800)
-  tab.visit("/")
-  tab.set_frame_rate(4)
+  tab = open_touch_screen(390, 800, is_motion_reduced: false)
   tab.scroll_by(css("h1"), 0.0, pixels)
   tab.tap(button)
   wait(3s)
-  expect_table_and_chart_in_sight(tab)
-}
-
-fn expect_table_and_chart_in_sight(tab: BrowserTab) {
-  expect tab.is_visible("Stop reversing")
-  (drawing, chart) = (tab.bounding_box("The table"), tab.bounding_box(css(".chart")))
-  expect drawing.width > 350.0 and chart.width > 350.0
-  expect drawing.y >= 0.0 and drawing.y + drawing.height + 8.0 <= chart.y <= 800.0 - chart.height
+  expect shows_reversal(tab, 390, 800, wider_than: 350.0)
 }
 
 fn is_in_window(box: BoundingBox, width: Int, height: Int) -> Bool {
   0.0 <= box.x <= F64(width) - box.width and 0.0 <= box.y <= F64(height) - box.height
 }
 
-// Both are whole and in the window, and neither the table nor its backdrop covers the chart.
-fn shows_table_and_chart(tab: BrowserTab, width: Int, height: Int) -> Bool {
-  chart = tab.bounding_box(css(".chart"))
-  is_in_window(tab.bounding_box(stage), width, height)
-    and is_in_window(chart, width, height)
-    and not tab.bounding_boxes(css(".stage, .backdrop")).any(box => box.overlaps(chart))
+// A reversal is running, and the whole table and the whole chart are in the window. The chart is
+// below the table or beside it, with a gap, and the backdrop doesn't cover it.
+fn shows_reversal(tab: BrowserTab, width: Int, height: Int, wider_than: F64 = 0.0) -> Bool {
+  (drawing, chart) = (tab.bounding_box(stage), tab.bounding_box(css(".chart")))
+  gap = max(chart.y - drawing.y - drawing.height, chart.x - drawing.x - drawing.width)
+  tab.is_visible("Stop reversing")
+    and [drawing, chart].all(box => is_in_window(box, width, height) and box.width > wider_than)
+    and gap >= 8.0
+    and not tab.bounding_boxes(css(".backdrop")).any(box => box.overlaps(chart))
     and not tab.overflows_horizontally(css("html"))
 }
 
@@ -108,7 +100,7 @@ test "starting a reversal brings the table and the chart into sight, on small sc
   tab = open_touch_screen(width, height)
   tab.tap(each("Cascades", "Reverse the planet"))
   wait(3s)
-  expect tab.is_visible("Stop reversing") and shows_table_and_chart(tab, width, height)
+  expect shows_reversal(tab, width, height)
 }
 
 test "the page stays where it is for both halves of a double click on Cascades" {
@@ -121,7 +113,7 @@ test "the page stays where it is for both halves of a double click on Cascades" 
   tab.pointer_down()
   tab.pointer_up()
   wait(1s)
-  expect scrolled(tab) > 100.0 and shows_table_and_chart(tab, 1024, 768)
+  expect scrolled(tab) > 100.0 and shows_reversal(tab, 1024, 768)
   expect lit_experiments(tab) == ["Cascades"]
 }
 
@@ -155,7 +147,7 @@ test "every reversal brings the table and the chart into sight, in all the windo
     scroll(tab, pixels)
     tab.press("enter")
     wait(1s)
-    if not shows_table_and_chart(tab, width, height) { cut_off.push((width, height)) }
+    if not shows_reversal(tab, width, height) { cut_off.push((width, height)) }
   }
 
   expect cut_off == []
@@ -181,11 +173,7 @@ test "a refusal's line is in sight in all the windows that are covered, however 
 
 test "on a phone, a tap brings the magnets back, and the table and chart still fit together" {
   set_time_limit(2m)
-  tab = open_blank_tab()
-  tab.add_touch_screen()
-  tab.resize(390, 800)
-  tab.visit("/")
-  tab.set_frame_rate(4)
+  tab = open_touch_screen(390, 800, is_motion_reduced: false)
   tab.tap("Two poles")
   tab.tap("Clear magnets")
   expect left_magnets(tab).is_empty()
@@ -194,7 +182,7 @@ test "on a phone, a tap brings the magnets back, and the table and chart still f
   expect not tab.overflows_horizontally(css("html"))
   tab.tap("Reverse the planet")
   wait(3s)
-  expect_table_and_chart_in_sight(tab)
+  expect shows_reversal(tab, 390, 800, wider_than: 350.0)
 }
 
 test "the keyboard reaches Bring back, and keeps its place once that's disabled" {

@@ -4,7 +4,7 @@ import ./tests/helpers/looking {
   DrawnBird, birds, is_magnet_pressed, left_magnets, magnet_place, magnet_row, numbers_of, pixel,
   stage,
 }
-import ./tests/helpers/opening { open_page, open_table }
+import ./tests/helpers/opening { open_page, open_table, watch_for }
 
 with test_tabs
 
@@ -128,9 +128,7 @@ test "a table that has come to rest wakes up for the magnet" {
 
 test "the magnet crosses the table once by itself, and then goes away" {
   set_time_limit(2m)
-  tab = open_tab("/")
-  tab.set_frame_rate(10)
-  wait(2200ms)
+  tab = watch_for(2200ms)
   expect (magnet_place(tab)?.x else 0.0) < -200.0 and is_magnet_pressed(tab)
   wait(2100ms)
   expect (magnet_place(tab)?.x else 0.0) > 200.0
@@ -141,23 +139,13 @@ test "the magnet crosses the table once by itself, and then goes away" {
 test "a key takes the magnet over from the demonstration, and so does a reversal" {
   set_time_limit(2m)
   is_key = each(true, false)
-  tab = open_tab("/")
-  tab.set_frame_rate(10)
-  wait(2s)
+  tab = watch_for(2s)
   if is_key { tab.press_in(stage, "up") } else { tab.click("Reverse the planet") }
   wait(1s)
   held = magnet_place(tab)
   expect (held is not none) == is_key and not is_magnet_pressed(tab)
   wait(3s)
   expect magnet_place(tab) == held
-}
-
-// Opens the page with its demonstration, which runs from 1.5 to 4.7 seconds.
-fn watch_for(time: Duration) -> BrowserTab {
-  tab = open_tab("/")
-  tab.set_frame_rate(10)
-  wait(time)
-  tab
 }
 
 test "the keys start from the middle once the demonstration has finished" {

@@ -2,22 +2,17 @@
 import random
 import test_tabs { BrowserTab, css, wait }
 import ./tests/helpers/acting { point_at, walk, walk_and_leave }
-import ./tests/helpers/looking { birds, figure, stage }
+import ./tests/helpers/looking { birds, cascades, stage }
 import ./tests/helpers/opening { open_page }
 
 with test_tabs
-
-// The chart's red numbers in order, and the figure for the biggest cascade.
-fn shown(tab: BrowserTab) -> (Text, Int) {
-  (tab.texts(css(".cascade")).join(" "), figure(tab, "Biggest cascade"))
-}
 
 test "a table that settles in several flurries shows no cascade" {
   set_time_limit(2m)
   tab = open_page()
   tab.click(each("Squares", "Scatter", "Whirlpools"))
   wait(20s)
-  expect shown(tab) == ("", 0)
+  expect cascades(tab) == ("", 0)
 }
 
 test "a mouse that hovers over the rim doesn't end the settling" {
@@ -29,7 +24,7 @@ test "a mouse that hovers over the rim doesn't end the settling" {
   wait(333ms)
   tab.hover(css("h1"))
   wait(20s)
-  expect shown(tab) == ("", 0)
+  expect cascades(tab) == ("", 0)
 }
 
 test "each of twenty new tables settles without a cascade" {
@@ -39,7 +34,7 @@ test "each of twenty new tables settles without a cascade" {
   for _ in 0..20 {
     tab.click("New table")
     wait(30s)
-    expect shown(tab) == ("", 0)
+    expect cascades(tab) == ("", 0)
   }
 }
 
@@ -52,7 +47,7 @@ test "the planet's slider ends the settling, but the burst that's under way isn'
   wait(3s)
   tab.type("Planet's field", "-100")
   wait(10s)
-  expect shown(tab) == ("300", 300)
+  expect cascades(tab) == ("300", 300)
 }
 
 test "once the birds have come to rest, a change of temper can set off a cascade" {
@@ -62,7 +57,7 @@ test "once the birds have come to rest, a change of temper can set off a cascade
   wait(20s)
   tab.type("Stubbornness", "0")
   wait(20s)
-  expect shown(tab) == ("106", 106)
+  expect cascades(tab) == ("106", 106)
 }
 
 test "the reversal that Cascades starts with has all of its cascades counted" {
@@ -71,7 +66,7 @@ test "the reversal that Cascades starts with has all of its cascades counted" {
   tab.click("Cascades")
   wait(1m)
   expect tab.is_visible("Reverse the planet")
-  expect shown(tab) == ("88 58 94 48 88 58 94 48", 94)
+  expect cascades(tab) == ("88 58 94 48 88 58 94 48", 94)
 }
 
 test "a reversal ends the settling" {
@@ -82,7 +77,7 @@ test "a reversal ends the settling" {
   tab.click("Reverse the planet")
   wait(1m)
   expect tab.is_visible("Reverse the planet")
-  expect shown(tab) == ("94 12 185 94 12 185", 185)
+  expect cascades(tab) == ("94 12 185 94 12 185", 185)
 }
 
 test "a reversal that's stopped while it winds up has still ended the settling" {
@@ -93,10 +88,10 @@ test "a reversal that's stopped while it winds up has still ended the settling" 
   wait(200ms)
   tab.click("Stop reversing")
   wait(4s)
-  expect shown(tab) == ("", 0)
+  expect cascades(tab) == ("", 0)
   tab.type("Stubbornness", "0")
   wait(10s)
-  expect shown(tab).1 > 0
+  expect cascades(tab).1 > 0
 }
 
 test "the planet's controls don't end the settling unless they change its field" {
@@ -112,7 +107,7 @@ test "the planet's controls don't end the settling unless they change its field"
 
   wait(20s)
   expect tab.value("Planet's field") == "0"
-  expect shown(tab) == ("", 0)
+  expect cascades(tab) == ("", 0)
 }
 
 test "the field that an experiment starts with doesn't end the settling, but rest under it does" {
@@ -126,7 +121,7 @@ test "the field that an experiment starts with doesn't end the settling, but res
   wait(pause)
   tab.type("Stubbornness", "0")
   wait(20s)
-  expect (shown(tab).1 > 0) == is_counted
+  expect (cascades(tab).1 > 0) == is_counted
 }
 
 test "a storm or a pressed magnet doesn't end the settling, but the rest that follows does" {
@@ -139,7 +134,7 @@ test "a storm or a pressed magnet doesn't end the settling, but the rest that fo
   wait(pause)
   tab.type("Stubbornness", "0")
   wait(20s)
-  expect (shown(tab).1 > 0) == is_counted
+  expect (cascades(tab).1 > 0) == is_counted
 }
 
 test "a touch that moves no bird doesn't put off their rest" {
@@ -155,7 +150,7 @@ test "a touch that moves no bird doesn't put off their rest" {
 
   tab.type("Stubbornness", "0")
   wait(20s)
-  expect shown(tab) == ("106", 106)
+  expect cascades(tab) == ("106", 106)
 }
 
 // After nine seconds these birds have been still for long enough, but they stir again before that
@@ -170,7 +165,7 @@ test "a pause that's too short to stop the loop isn't rest" {
   wait(pause)
   tab.type("Conformity", "0")
   wait(20s)
-  expect (shown(tab).1 > 0) == is_counted
+  expect (cascades(tab).1 > 0) == is_counted
 }
 
 // Each press of "New table" gives other iron.
@@ -189,7 +184,7 @@ test "a new table that's left alone shows no cascade, whatever its pattern, iron
   set_time_limit(5m)
   chosen = each(Pattern.all)
   var rng = random.new(100 * Int(chosen) + each(0..5))
-  expect shown(left_alone(chosen, rng.below(6), rng.below(101), rng.below(101))) == ("", 0)
+  expect cascades(left_alone(chosen, rng.below(6), rng.below(101), rng.below(101))) == ("", 0)
 }
 
 test "no magnet, storm or change of temper ends a new table's settling" {
@@ -215,12 +210,12 @@ test "no magnet, storm or change of temper ends a new table's settling" {
   }
 
   wait(2m)
-  expect shown(tab) == ("", 0)
+  expect cascades(tab) == ("", 0)
 }
 
 test "nearly true needles on squares, with no iron, settle without a cascade" {
   set_time_limit(5m)
-  expect shown(left_alone(:squares, 2, 5, 0)) == ("", 0)
+  expect cascades(left_alone(:squares, 2, 5, 0)) == ("", 0)
 }
 
 // These birds face so exactly north that they take some seconds to start falling.
@@ -277,10 +272,10 @@ test "leaving or clearing a magnet is no cascade, but one around a magnet that l
   wait(10s)
   walk_and_leave(tab, "Lure", 0)
   wait(10s)
-  expect shown(tab) == ("", 0)
+  expect cascades(tab) == ("", 0)
   tab.type("Planet's field", "-100")
   wait(5s)
-  expect shown(tab).1 > 50
+  expect cascades(tab).1 > 50
 }
 
 test "clearing the magnets holds off the counting only if there were some" {
@@ -292,7 +287,7 @@ test "clearing the magnets holds off the counting only if there were some" {
   tab.click("Clear magnets")
   tab.type("Planet's field", "-100")
   wait(5s)
-  expect (shown(tab).1 == 0) == has_magnet
+  expect (cascades(tab).1 == 0) == has_magnet
 }
 
 test "a left magnet doesn't end the settling, but the rest around it does" {
@@ -303,7 +298,7 @@ test "a left magnet doesn't end the settling, but the rest around it does" {
   wait(pause)
   tab.type("Stubbornness", "0")
   wait(20s)
-  expect (shown(tab).1 > 0) == is_counted
+  expect (cascades(tab).1 > 0) == is_counted
 }
 
 test "no burst counts while a magnet is carried, even if it's held still" {
@@ -314,7 +309,7 @@ test "no burst counts while a magnet is carried, even if it's held still" {
   tab.click("Reverse the planet")
   if is_carried { tab.press_in(stage, "enter") }
   wait(20s)
-  expect (shown(tab).1 == 0) == is_carried
+  expect (cascades(tab).1 == 0) == is_carried
 }
 
 test "no burst counts if it begins within a second of a carry's end, however that ends" {
@@ -334,7 +329,7 @@ test "no burst counts if it begins within a second of a carry's end, however tha
   wait(pause)
   tab.type("Planet's field", "-100")
   wait(5s)
-  expect (shown(tab).1 > 0) == is_counted
+  expect (cascades(tab).1 > 0) == is_counted
 }
 
 test "leaving, moving, removing, clearing and bringing back magnets don't stop a reversal" {
@@ -366,7 +361,7 @@ test "bringing a magnet back holds off the counting for a second, unless it has 
   wait(pause)
   tab.type("Planet's field", "-100")
   wait(5s)
-  expect (shown(tab).1 > 0) == is_counted
+  expect (cascades(tab).1 > 0) == is_counted
 }
 
 test "bringing a magnet back doesn't end the settling" {
@@ -379,5 +374,5 @@ test "bringing a magnet back doesn't end the settling" {
   wait(pause)
   tab.type("Stubbornness", "0")
   wait(20s)
-  expect (shown(tab).1 > 0) == is_counted
+  expect (cascades(tab).1 > 0) == is_counted
 }

@@ -1,12 +1,12 @@
 import random
-import test_tabs { BrowserTab, css, open_blank_tab, wait }
+import test_tabs { BrowserTab, css, wait }
 import ../rules/vector { Vector }
 import ../tests/helpers/acting { point_at, walk, walk_and_leave }
 import ../tests/helpers/looking {
   birds, figure, is_magnet_pressed, left_magnets, magnet_place, magnet_row, numbers_of, pixel,
   ring_place, stage,
 }
-import ../tests/helpers/opening { open_page }
+import ../tests/helpers/opening { open_page, open_touch_screen }
 
 with test_tabs
 
@@ -146,10 +146,7 @@ test "a press by Space leaves a magnet too, but only after the button" {
 
 test "a comb that a finger leaves points the way that it was dragged, however quickly" {
   set_time_limit(2m)
-  tab = open_blank_tab()
-  tab.add_touch_screen()
-  tab.resize(390, 800)
-  tab.visit("/")
+  tab = open_touch_screen(390, 800, is_motion_reduced: false)
   tab.set_frame_rate(10)
   tab.tap("Comb")
   tab.tap("Leave a magnet")
@@ -181,10 +178,12 @@ test "new tables keep the left magnets, and each thing to try clears them" {
   expect left_magnets(tab).is_empty()
 }
 
-const two_poles: List<Text> = ["lure 10 0", "shoo -10 0"]
+// "Two poles" lays its poles in these same places.
+const lure_and_shoo: List<Text> = ["lure 10 0", "shoo -10 0"]
 
-// The hand ends up at the lure, with the whirl chosen.
-fn open_two_poles() -> BrowserTab {
+// These are a person's own magnets, and not poles. The hand ends up at the lure, with the whirl
+// chosen.
+fn open_with_lure_and_shoo() -> BrowserTab {
   tab = open_page()
   walk_and_leave(tab, "Shoo", -10)
   walk_and_leave(tab, "Lure", 20)
@@ -194,7 +193,7 @@ fn open_two_poles() -> BrowserTab {
 
 test "a carried magnet keeps its kind, pulls once from where it is, and goes back if interrupted" {
   set_time_limit(2m)
-  tab = open_two_poles()
+  tab = open_with_lure_and_shoo()
   tab.press_in(stage, "enter")
   expect is_carrying(tab) and magnet_row(tab) == "91% at 0"
   walk(tab, -5)
@@ -204,19 +203,21 @@ test "a carried magnet keeps its kind, pulls once from where it is, and goes bac
   // The lure gives 152% from there, and the shoo 45%.
   expect left_magnets(tab) == ["lure 5 0", "shoo -10 0"] and magnet_row(tab) == "198% at 0"
   tab.press(each("escape", "tab"))
-  expect left_magnets(tab) == two_poles and magnet_row(tab) == "91% at 0" and not is_carrying(tab)
+  expect left_magnets(tab) == lure_and_shoo
+    and magnet_row(tab) == "91% at 0"
+    and not is_carrying(tab)
   expect tab.attribute("Whirl", "aria-pressed") == "true"
 }
 
 test "a dragged magnet goes back from a refused place, stays at a good one, and goes beyond the rim" {
   set_time_limit(2m)
-  tab = open_two_poles()
+  tab = open_with_lure_and_shoo()
   drag(tab, 10.0, -8.0)
-  expect left_magnets(tab) == two_poles and refusal(tab) == too_close
+  expect left_magnets(tab) == lure_and_shoo and refusal(tab) == too_close
 
   // It's taken by its edge here.
   drag(tab, 11.5, 11.5)
-  expect left_magnets(tab) == two_poles and refusal(tab) == ""
+  expect left_magnets(tab) == lure_and_shoo and refusal(tab) == ""
   drag(tab, 11.5, 16.5)
   expect left_magnets(tab) == ["lure 15 0", "shoo -10 0"]
 
@@ -226,7 +227,7 @@ test "a dragged magnet goes back from a refused place, stays at a good one, and 
 
 test "Delete removes only a carried magnet, and Enter at the rim doesn't remove it" {
   set_time_limit(2m)
-  tab = open_two_poles()
+  tab = open_with_lure_and_shoo()
   tab.press_in(stage, "delete")
   tab.press("enter")
   walk(tab, 15, east: 3)
@@ -242,7 +243,7 @@ test "Delete removes only a carried magnet, and Enter at the rim doesn't remove 
 
 test "a sweep passes over left magnets, and a cancelled touch puts one back from beyond the rim" {
   set_time_limit(2m)
-  tab = open_two_poles()
+  tab = open_with_lure_and_shoo()
   slide(tab, 15.0, -10.0)
   wait(600ms)
   expect is_magnet_pressed(tab) and not is_carrying(tab)
@@ -252,12 +253,12 @@ test "a sweep passes over left magnets, and a cancelled touch puts one back from
   wait(600ms)
   expect left_magnets(tab) == ["lure 22 0", "shoo -10 0"] and magnet_place(tab) is none
   tab.cancel_touch()
-  expect left_magnets(tab) == two_poles
+  expect left_magnets(tab) == lure_and_shoo
 }
 
 test "clearing the magnets takes the one that a finger is carrying too" {
   set_time_limit(2m)
-  tab = open_two_poles()
+  tab = open_with_lure_and_shoo()
   slide(tab, 10.0, 5.0)
   tab.focus("Clear magnets")
   expect is_carrying(tab)
@@ -271,7 +272,7 @@ test "clearing the magnets takes the one that a finger is carrying too" {
 test "a finger and the keys at once never lose a magnet, or crowd the table" {
   set_time_limit(5m)
   var rng = random.new(each(0..4)), is_touching = false
-  tab = open_two_poles()
+  tab = open_with_lure_and_shoo()
   for _ in 0..80 {
     at = pixel(tab, 100.0 * F64(rng.below(5) - 2), 0.0)
     match rng.below(10) {
@@ -318,7 +319,7 @@ test "Bring back undoes Clear magnets, and is disabled until then and afterward"
   tab.click("Clear magnets")
   expect magnet_row(tab) == "0%"
   if each(true, false) { tab.click("Bring back") } else { tab.press_in("Bring back", "enter") }
-  expect left_magnets(tab) == two_poles and magnet_row(tab) == "91% at 0"
+  expect left_magnets(tab) == lure_and_shoo and magnet_row(tab) == "91% at 0"
   expect tab.is_disabled("Bring back") and refusal(tab) == ""
 }
 
@@ -331,7 +332,7 @@ test "a magnet that was dragged beyond the rim comes back, and the chosen kind a
   tab.click("Whirl")
   tab.click("Bring back")
   wait(1s)
-  expect left_magnets(tab) == two_poles and magnet_row(tab) == "91% at 0"
+  expect left_magnets(tab) == lure_and_shoo and magnet_row(tab) == "91% at 0"
   expect tab.attribute("Whirl", "aria-pressed") == "true" and ring_place(tab) == Vector {}
 }
 
@@ -371,7 +372,7 @@ test "an empty clearing, a newer magnet, a carry that goes back and a new table 
   tab.type("Conformity", "40")
   grain = tab.attribute(css(".grain"), "d")
   tab.click("Bring back")
-  expect left_magnets(tab) == two_poles
+  expect left_magnets(tab) == lure_and_shoo
   expect tab.attribute(css(".grain"), "d") == grain and tab.value("Conformity") == "40"
 }
 
@@ -403,7 +404,7 @@ test "a magnet that's being carried goes back first, so that none can come back 
   expect is_carrying(tab)
   tab.press("enter")
   tab.finger_up()
-  expect left_magnets(tab) == two_poles and not is_carrying(tab)
+  expect left_magnets(tab) == lure_and_shoo and not is_carrying(tab)
   expect refusal(tab) == "Too close to another to come back."
 
   drag(tab, 10.0, 0.0)
@@ -418,7 +419,8 @@ test "a seventh magnet doesn't come back, and a line says why" {
   for _ in 0..5 { walk_and_leave(tab, "Comb", 5) }
   tab.click("Two poles")
   tab.click("Bring back")
-  expect left_magnets(tab) == ["comb -10 10", "comb -5 10", "comb 0 10", "comb 5 10"] + two_poles
+  expect left_magnets(tab)
+    == ["comb -10 10", "comb -5 10", "comb 0 10", "comb 5 10"] + lure_and_shoo
   expect refusal(tab) == "Too many to come back: six at most."
   expect not tab.is_disabled("Bring back")
 
@@ -449,7 +451,7 @@ test "removing the poles, even after a move, makes room for the magnets that wai
   tab.click("Two poles")
   tab.click("Bring back")
   expect left_magnets(tab)
-    == two_poles + ["whirl -10 -10", "whirl -10 10", "whirl 0 -10", "whirl 10 -10"]
+    == lure_and_shoo + ["whirl -10 -10", "whirl -10 10", "whirl 0 -10", "whirl 10 -10"]
   expect refusal(tab) == "Too many to come back: six at most."
 
   drag(tab, 10.0, 15.0)
@@ -463,7 +465,7 @@ test "the poles come back if no other magnet is remembered" {
   set_time_limit(2m)
   tab = open_page()
   for name in ["Two poles", "Clear magnets", "Bring back"] { tab.click(name) }
-  expect left_magnets(tab) == two_poles and magnet_row(tab) == "91% at 0"
+  expect left_magnets(tab) == lure_and_shoo and magnet_row(tab) == "91% at 0"
 }
 
 test "clearing another magnet along with the poles forgets the removal before it" {
@@ -474,7 +476,7 @@ test "clearing another magnet along with the poles forgets the removal before it
   walk_and_leave(tab, "Whirl", 0, east: -20)
   tab.click("Clear magnets")
   tab.click("Bring back")
-  expect left_magnets(tab) == two_poles + ["whirl 0 -10"] and tab.is_disabled("Bring back")
+  expect left_magnets(tab) == lure_and_shoo + ["whirl 0 -10"] and tab.is_disabled("Bring back")
 }
 
 test "the poles are still poles once they've come back, and a lure that's left in their place isn't" {

@@ -1,7 +1,7 @@
 import test_tabs { BrowserTab, becomes_true, css, wait }
 import ../rules/trace { Reading }
 import ../tests/helpers/acting { walk_and_leave }
-import ../tests/helpers/looking { birds, figure, left_magnets, numbers_of }
+import ../tests/helpers/looking { birds, figure, left_magnets, numbers_of, red_numbers }
 import ../tests/helpers/opening { open_page, open_table }
 
 with test_tabs
@@ -64,7 +64,7 @@ test "reversing the planet draws a closed loop with steps in it, and leaves the 
   expect steps >= 3
 
   // Nearly every bird flips in some cascade on the way south, and again on the way back.
-  sizes = tab.texts(css(".cascade")).filter_map(label => label.to_int())
+  sizes = red_numbers(tab).words().list().filter_map(label => label.to_int())
   expect sizes.size >= 6 and 400 < sizes.sum() <= 2 * tab.count(css(".stage .pigeon"))
   expect sizes.max() == figure(tab, "Biggest cascade")
 }
@@ -127,7 +127,6 @@ test "the side that the planet points to glows, and the birds face it the right 
 }
 
 fn has_faint_line(tab: BrowserTab) -> Bool { tab.count(css(".earlier, .legend")) > 0 }
-fn red_numbers(tab: BrowserTab) -> Text { tab.texts(css(".cascade")).join(" ") }
 
 // The birds' last shivers may have added to the dark line, straight up or down, after its end.
 fn is_faint_line(tab: BrowserTab, drawn: [Reading]) -> Bool {

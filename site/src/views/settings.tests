@@ -1,6 +1,6 @@
 import test_tabs { BrowserTab, css, wait }
 import ../tests/helpers/acting { scroll }
-import ../tests/helpers/looking { DrawnBird, birds, lit_experiments, scrolled }
+import ../tests/helpers/looking { DrawnBird, birds, lit_experiments, red_numbers, scrolled }
 import ../tests/helpers/opening { open_table, open_touch_screen }
 
 with test_tabs
@@ -95,7 +95,7 @@ test "a swipe that scrolls leaves a slider, a reversal and a lit experiment alon
   expect tab.value("Conformity") == "90" and lit_experiments(tab) == ["Cascades"]
   wait(50s)
   expect tab.is_visible("Reverse the planet")
-  expect tab.texts(css(".cascade")).join(" ") == "88 58 94 48 88 58 94 48"
+  expect red_numbers(tab) == "88 58 94 48 88 58 94 48"
 
   _ = swipe(tab, "Conformity", 0.9, -0.9 * tab.bounding_box("Conformity").width, 0.0)
   tab.finger_up()

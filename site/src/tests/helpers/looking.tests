@@ -65,6 +65,14 @@ pub fn figure(tab: BrowserTab, label: Str) -> Int {
   tab.texts(css(".figures dd"))[at].to_int() else panic("{label} isn't a number")
 }
 
+// The chart's red numbers, oldest first, as in "88 58 94".
+pub fn red_numbers(tab: BrowserTab) -> Text { tab.texts(css(".cascade")).join(" ") }
+
+// The red numbers, and the figure for the biggest cascade.
+pub fn cascades(tab: BrowserTab) -> (Text, Int) {
+  (red_numbers(tab), figure(tab, "Biggest cascade"))
+}
+
 // The magnets that have been left, as in "lure 10 0": how many arrow presses north, and then east.
 pub fn left_magnets(tab: BrowserTab) -> List<Text> {
   List
