@@ -261,7 +261,8 @@ test "a touch on the blank space just outside the rim presses no magnet" {
   set_time_limit(2m)
   (width, height) = each((390, 664), (844, 390))
   tab = open_touch_screen(width, height)
-  if each(true, false) { tab.tap("Leave a magnet") }
+  is_asked_to_leave = each(true, false)
+  if is_asked_to_leave { tab.tap("Leave a magnet") }
   before = all_shown(tab)
   drawing = tab.bounding_box(stage)
   for gap in [2.0, 5.0, 8.0] {

@@ -177,19 +177,20 @@ fn combs_after(tab: BrowserTab, keys: [Str]) -> List<List<F64>> {
   drawn
 }
 
+type Ending = by_itself | escape | reversal | new_table | first_key
+
 test "however the demonstration ends, the keys do just what they'd have done without it" {
   set_time_limit(5m)
   keys = each(["enter", "left"], ["space", "enter"], ["up", "enter"])
   expected = combs_after(open_page(), keys)
   expect expected.size >= 2
   tab = watch_for(2500ms)
-  match each(0..5) {
-    0 => wait(4s)
-    1 => tab.press_in(stage, "escape")
-    2 => tab.click("Reverse the planet")
-    3 => tab.click("New table")
-    // The first key ends it.
-    else => {}
+  match each(Ending.all) {
+    :by_itself => wait(4s)
+    :escape => tab.press_in(stage, "escape")
+    :reversal => tab.click("Reverse the planet")
+    :new_table => tab.click("New table")
+    :first_key => {}
   }
 
   expect combs_after(tab, keys) == expected
@@ -198,7 +199,8 @@ test "however the demonstration ends, the keys do just what they'd have done wit
 test "the keys go on from wherever a pointer has moved the hand since the demonstration" {
   set_time_limit(2m)
   tab = watch_for(2s)
-  if each(true, false) {
+  is_mouse = each(true, false)
+  if is_mouse {
     point_at(tab, -200.0, 100.0)
   } else {
     at = pixel(tab, -200.0, 100.0)
@@ -333,16 +335,17 @@ test "two quick taps at opposite ends don't drag the magnet across the middle" {
   expect is_near(magnet_place(tab), 300.0, 0.0)
 }
 
+type Earlier = demonstrating | hovering | pressed_by_space | tapped
+
 test "a press brings the magnet down where it's made, wherever the magnet was" {
   set_time_limit(5m)
   tab = open_tab("/")
   (there, here) = (pixel(tab, -300.0, 50.0), pixel(tab, 250.0, -100.0))
-  match each(0..4) {
-    // This is partway through the demonstration.
-    0 => wait(1500ms)
-    1 => point_at(tab, -300.0, 50.0)
-    2 => tab.press_in(stage, "space")
-    else => {
+  match each(Earlier.all) {
+    :demonstrating => wait(1500ms)
+    :hovering => point_at(tab, -300.0, 50.0)
+    :pressed_by_space => tab.press_in(stage, "space")
+    :tapped => {
       tab.finger_down(stage, there.x, there.y)
       wait(100ms)
       tab.finger_up()

@@ -99,7 +99,8 @@ test "the planet's controls don't end the settling unless they change its field"
   tab = open_page()
   tab.click("Squares")
   wait(1s)
-  if each(true, false) {
+  is_slider = each(true, false)
+  if is_slider {
     tab.fire_event("Planet's field", "input")
   } else {
     tab.double_click("Reverse the planet")
@@ -128,7 +129,8 @@ test "a storm or a pressed magnet doesn't end the settling, but the rest that fo
   set_time_limit(2m)
   (pause, is_counted) = each((4s, false), (30s, true))
   tab = open_page()
-  if each(true, false) { tab.click("Storm") } else { tab.press_in(stage, "space") }
+  is_storm = each(true, false)
+  if is_storm { tab.click("Storm") } else { tab.press_in(stage, "space") }
   wait(1s)
   tab.press_in(stage, "escape")
   wait(pause)
@@ -187,6 +189,8 @@ test "a new table that's left alone shows no cascade, whatever its pattern, iron
   expect cascades(left_alone(chosen, rng.below(6), rng.below(101), rng.below(101))) == ("", 0)
 }
 
+type Disturbance = arrow | space | escape | storm | conformity | stubbornness
+
 test "no magnet, storm or change of temper ends a new table's settling" {
   set_time_limit(5m)
   var rng = random.new(each(0..25))
@@ -199,13 +203,13 @@ test "no magnet, storm or change of temper ends a new table's settling" {
   // These are over before any new table could come to rest.
   for _ in 0..3 {
     wait(1500ms)
-    match rng.below(6) {
-      0 => tab.press_in(stage, "right")
-      1 => tab.press_in(stage, "space")
-      2 => tab.press_in(stage, "escape")
-      3 => tab.click("Storm")
-      4 => tab.type("Conformity", "{rng.below(101)}")
-      else => tab.type("Stubbornness", "{rng.below(101)}")
+    match Disturbance.all[rng.below(Disturbance.all.size)] {
+      :arrow => tab.press_in(stage, "right")
+      :space => tab.press_in(stage, "space")
+      :escape => tab.press_in(stage, "escape")
+      :storm => tab.click("Storm")
+      :conformity => tab.type("Conformity", "{rng.below(101)}")
+      :stubbornness => tab.type("Stubbornness", "{rng.below(101)}")
     }
   }
 
@@ -246,16 +250,18 @@ test "free birds follow the planet south, however long it has held them north" {
   expect birds(tab).count(bird => bird.facing().x > -0.99) == 0
 }
 
+type Control = conformity | stubbornness | planet | reversal
+
 test "each control that changes a field wakes the loop" {
   set_time_limit(2m)
   tab = open_page()
   wait(20s)
   before = birds(tab)
-  match each(0..4) {
-    0 => tab.type("Conformity", "40")
-    1 => tab.type("Stubbornness", "10")
-    2 => tab.type("Planet's field", "30")
-    else => tab.click("Reverse the planet")
+  match each(Control.all) {
+    :conformity => tab.type("Conformity", "40")
+    :stubbornness => tab.type("Stubbornness", "10")
+    :planet => tab.type("Planet's field", "30")
+    :reversal => tab.click("Reverse the planet")
   }
 
   wait(1s)

@@ -114,7 +114,7 @@ fn holds(temper: Forces) -> List<Forces> {
 test "birds always find a new balance, however exactly they had settled in another field" {
   set_time_limit(5m)
   all = holds(Forces { conformity: 1.0, stubbornness: 0.0 })
-  first = all[each(0..6)]
+  first = each(all)
   var settled = Tabletop(Layout(each(Pattern.all), 1), 1)
   for _ in 0..120 * 30 { settled.step(first) }
 

@@ -99,6 +99,8 @@ fn carry(tab: BrowserTab, north: Int, key: Str) {
   walk(tab, -north)
 }
 
+type Change = new_table | conformity | stubbornness | leaving | moving | removing | clearing
+
 test "an experiment stays lit until the pins, temper or left magnets are changed" {
   set_time_limit(2m)
   tab = open_page()
@@ -111,14 +113,14 @@ test "an experiment stays lit until the pins, temper or left magnets are changed
   carry(tab, -18, "enter")
   expect lit_experiments(tab) == ["Two poles"]
 
-  match each(0..7) {
-    0 => tab.click("New table")
-    1 => for percent in ["99", "100"] { tab.type("Conformity", percent) }
-    2 => tab.type("Stubbornness", "1")
-    3 => walk_and_leave(tab, "Lure", 5)
-    4 => carry(tab, 1, "enter")
-    5 => carry(tab, 0, "delete")
-    else => tab.click("Clear magnets")
+  match each(Change.all) {
+    :new_table => tab.click("New table")
+    :conformity => for percent in ["99", "100"] { tab.type("Conformity", percent) }
+    :stubbornness => tab.type("Stubbornness", "1")
+    :leaving => walk_and_leave(tab, "Lure", 5)
+    :moving => carry(tab, 1, "enter")
+    :removing => carry(tab, 0, "delete")
+    :clearing => tab.click("Clear magnets")
   }
 
   expect lit_experiments(tab).is_empty()

@@ -119,16 +119,18 @@ test "the button makes just the next drag leave a magnet, and that doesn't move 
   expect left_magnets(tab) == ["shoo 10 0"] and refusal(tab) == "" and ring_place(tab) != Vector {}
 }
 
+type Canceling = button_again | escape_on_button | escape_in_drag
+
 test "the button again cancels, and so does Esc, on the button or in mid-drag" {
   set_time_limit(2m)
-  way = each(0..3)
+  way = each(Canceling.all)
   tab = open_page()
   tab.click("Leave a magnet")
-  if way == 0 { tab.click("Leave a magnet") }
-  if way == 1 { tab.press_in("Leave a magnet", "escape") }
+  if way == :button_again { tab.click("Leave a magnet") }
+  if way == :escape_on_button { tab.press_in("Leave a magnet", "escape") }
   point_at(tab, 100.0, 0.0)
   tab.pointer_down()
-  if way == 2 { tab.press("escape") }
+  if way == :escape_in_drag { tab.press("escape") }
   tab.pointer_up()
   expect left_magnets(tab).is_empty() and not is_leaving(tab)
 }
@@ -318,7 +320,8 @@ test "Bring back undoes Clear magnets, and is disabled until then and afterward"
   expect tab.is_disabled("Bring back")
   tab.click("Clear magnets")
   expect magnet_row(tab) == "0%"
-  if each(true, false) { tab.click("Bring back") } else { tab.press_in("Bring back", "enter") }
+  is_clicked = each(true, false)
+  if is_clicked { tab.click("Bring back") } else { tab.press_in("Bring back", "enter") }
   expect left_magnets(tab) == lure_and_shoo and magnet_row(tab) == "91% at 0"
   expect tab.is_disabled("Bring back") and refusal(tab) == ""
 }

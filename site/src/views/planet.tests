@@ -164,7 +164,8 @@ test "a left magnet changes the loop, and the last whole loop stays as a faint l
   wait(2s)
   tab.click("Reverse the planet")
   wait(5s)
-  if each(true, false) { tab.click("Stop reversing") } else { tab.type("Planet's field", "70") }
+  is_stopped_by_button = each(true, false)
+  if is_stopped_by_button { tab.click("Stop reversing") } else { tab.type("Planet's field", "70") }
   tab.click("Reverse the planet")
   expect is_faint_line(tab, second)
 
