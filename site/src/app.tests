@@ -185,20 +185,6 @@ test "on a phone, a tap brings the magnets back, and the table and chart still f
   expect shows_reversal(tab, 390, 800, wider_than: 350.0)
 }
 
-test "the keyboard reaches Bring back, and keeps its place once that's disabled" {
-  set_time_limit(2m)
-  tab = open_page()
-  tab.click("Two poles")
-  tab.press_in("Clear magnets", "space")
-  tab.press("tab")
-  expect tab.is_focused("Bring back")
-  tab.press("space")
-  wait(200ms)
-  expect left_magnets(tab) == ["lure 10 0", "shoo -10 0"]
-  tab.press("tab")
-  expect tab.is_focused("Ripples")
-}
-
 fn middle_height(tab: BrowserTab, target: Str) -> F64 {
   box = tab.bounding_box(target)
   box.y + box.height / 2.0

@@ -1,9 +1,6 @@
 import test_tabs { BrowserTab, becomes_true, css, open_blank_tab, open_tab, wait }
 import ./tests/helpers/acting { point_at, walk_and_leave }
-import ./tests/helpers/looking {
-  DrawnBird, birds, is_magnet_pressed, left_magnets, magnet_place, magnet_row, numbers_of, pixel,
-  stage,
-}
+import ./tests/helpers/looking { DrawnBird, birds, is_magnet_pressed, left_magnets, magnet_place, magnet_row, numbers_of, pixel, stage }
 import ./tests/helpers/opening { open_page, open_table, watch_for }
 
 with test_tabs

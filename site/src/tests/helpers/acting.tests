@@ -34,3 +34,18 @@ pub fn walk_and_leave(tab: BrowserTab, kind: Str, north: Int, east: Int = 0) {
   tab.press("enter")
   tab.press("escape")
 }
+
+// These places are in arrow presses north of the middle.
+pub fn drag(tab: BrowserTab, from: F64, to: F64) {
+  point_at(tab, 20.0 * from, 0.0)
+  tab.pointer_down()
+  point_at(tab, 20.0 * to, 0.0)
+  tab.pointer_up()
+}
+
+// This is `drag` by a finger, which stays down.
+pub fn slide(tab: BrowserTab, from: F64, to: F64) {
+  (start, end) = (pixel(tab, 20.0 * from, 0.0), pixel(tab, 20.0 * to, 0.0))
+  tab.finger_down(stage, start.x, start.y)
+  tab.finger_move(stage, end.x, end.y)
+}

@@ -93,3 +93,16 @@ pub fn magnet_row(tab: BrowserTab) -> Text {
   degrees = numbers_of(tab, ".from-magnet .way path", "transform")[0]
   "{strength} at {degrees.to_int_clamped().floor_mod(360)}"
 }
+
+pub fn is_leaving(tab: BrowserTab) -> Bool {
+  tab.attribute("Leave a magnet", "aria-pressed") == "true"
+}
+
+pub fn is_carrying(tab: BrowserTab) -> Bool { tab.count(css(".carried")) > 0 }
+
+pub fn refusal(tab: BrowserTab) -> Text { tab.texts(css(".refusal[role=status]")).join("") }
+
+pub const too_close = "That's too close to another magnet."
+
+// What `left_magnets` gives for "Two poles", or for a person's own magnets in the same places.
+pub const lure_and_shoo: List<Text> = ["lure 10 0", "shoo -10 0"]
