@@ -1,6 +1,8 @@
 import test_tabs { BrowserTab, css, wait }
 import ../rules/vector { Vector }
-import ../tests/helpers/looking { DrawnBird, birds, figure, numbers_in, numbers_of, ring_place, stage }
+import ../tests/helpers/looking {
+  DrawnBird, birds, figure, numbers_in, numbers_of, ring_place, stage,
+}
 import ../tests/helpers/opening { open_table }
 
 with test_tabs
