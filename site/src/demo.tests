@@ -49,6 +49,24 @@ test "a key takes the magnet over from the demonstration, and so does a reversal
   expect magnet_place(tab) == held
 }
 
+test "the demonstration goes on through a storm and a change of magnet" {
+  set_time_limit(2m)
+  tab = watch_for(2500ms)
+  tab.click("Storm")
+  tab.click("Whirl")
+  wait(1s)
+  expect tab.count(css(".magnet.whirl")) == 1 and is_magnet_pressed(tab)
+}
+
+test "any button that lays a table ends the demonstration, but the pattern that's there doesn't" {
+  set_time_limit(2m)
+  button = each("Squares", "New table", "Ripples", "Triangles")
+  tab = watch_for(2500ms)
+  tab.click(button)
+  wait(1s)
+  expect (magnet_place(tab) is none) == (button != "Triangles")
+}
+
 test "the keys start from the middle once the demonstration has finished" {
   set_time_limit(2m)
   tab = watch_for(6s)

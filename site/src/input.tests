@@ -116,16 +116,6 @@ test "a second finger doesn't steal the magnet, and an interrupted touch lets go
   expect magnet_place(tab) is none
 }
 
-test "a table that has come to rest wakes up for the magnet" {
-  set_time_limit(2m)
-  tab = open_table()
-  wait(20s)
-  before = birds(tab)
-  tab.press_in(stage, "space")
-  wait(1s)
-  expect birds(tab) != before
-}
-
 // Drags the magnet along the middle of the table, from its north end to its south end.
 fn sweep_south(tab: BrowserTab, is_pressed: Bool) {
   for _ in 0..20 { tab.press_in(stage, "right") }

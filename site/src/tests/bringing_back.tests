@@ -142,3 +142,21 @@ test "a seventh magnet doesn't come back, and a line says why" {
   walk_and_leave(tab, "Comb", 0)
   expect refusal(tab) == "One too many: the table holds six."
 }
+
+test "a refusal stays through a storm and new pins, and goes at Leave a magnet or an experiment" {
+  set_time_limit(2m)
+  tab = open_page()
+  for name in ["Two poles", "Two poles"] { tab.click(name) }
+  for name in ["Bring back", "Storm", "Squares"] {
+    tab.click(name)
+    expect refusal(tab) == "Too close to another to come back."
+  }
+
+  tab.click("Leave a magnet")
+  expect refusal(tab) == ""
+  tab.click("Leave a magnet")
+  tab.click("Bring back")
+  expect refusal(tab) == "Too close to another to come back."
+  tab.click("Ripples")
+  expect refusal(tab) == "" and left_magnets(tab).is_empty() and tab.is_enabled("Bring back")
+}

@@ -113,6 +113,13 @@ test "the button again cancels, and so does Esc, on the button or in mid-drag" {
   expect left_magnets(tab).is_empty() and not is_leaving(tab)
 }
 
+test "the button stays on through an experiment and a new table" {
+  set_time_limit(2m)
+  tab = open_page()
+  for name in ["Leave a magnet", "Ripples", "New table"] { tab.click(name) }
+  expect is_leaving(tab)
+}
+
 test "a press by Space leaves a magnet too, but only after the button" {
   set_time_limit(2m)
   is_asked = each(true, false)

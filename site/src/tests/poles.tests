@@ -1,7 +1,7 @@
 // Removing only the poles of "Two poles" never forgets a person's own magnets.
 import test_tabs
-import ./helpers/acting { drag, walk_and_leave }
-import ./helpers/looking { left_magnets, lure_and_shoo, magnet_row, refusal }
+import ./helpers/acting { drag, walk, walk_and_leave }
+import ./helpers/looking { left_magnets, lure_and_shoo, magnet_row, refusal, stage }
 import ./helpers/opening { open_page }
 
 with test_tabs
@@ -72,4 +72,21 @@ test "the poles are still poles once they've come back, and a lure that's left i
   tab.click("Clear magnets")
   tab.click("Bring back")
   expect left_magnets(tab) == ["lure 10 0"] and tab.is_disabled("Bring back")
+}
+
+test "a pole that waits is forgotten when one's own magnet is removed from its place" {
+  set_time_limit(2m)
+  tab = open_page()
+  tab.click("Two poles")
+  walk(tab, 10)
+  for key in ["enter", "delete"] { tab.press(key) }
+  walk_and_leave(tab, "Whirl", 0)
+  tab.click("Bring back")
+  expect left_magnets(tab) == ["shoo -10 0", "whirl 10 0"]
+  expect refusal(tab) == "Too close to another to come back."
+
+  for key in ["enter", "delete", "escape"] { tab.press_in(stage, key) }
+  tab.click("Bring back")
+  expect left_magnets(tab) == ["shoo -10 0", "whirl 10 0"] and tab.is_disabled("Bring back")
+  expect magnet_row(tab) == "64% at 315"
 }

@@ -126,6 +126,19 @@ test "an experiment stays lit until the pins, temper or left magnets are changed
   expect lit_experiments(tab).is_empty()
 }
 
+test "the planet's slider leaves an experiment lit, and other pins zero it but keep the temper" {
+  set_time_limit(2m)
+  tab = open_page()
+  tab.click("Ripples")
+  tab.type("Planet's field", "-50")
+  expect lit_experiments(tab) == ["Ripples"]
+  tab.click("Triangles")
+  expect lit_experiments(tab) == ["Ripples"] and tab.value("Planet's field") == "-50"
+  tab.click("Squares")
+  expect lit_experiments(tab).is_empty() and tab.value("Planet's field") == "0"
+  expect tab.value("Conformity") == "100" and tab.value("Stubbornness") == "0"
+}
+
 test "a magnet that an experiment cleared comes back, wakes the birds and puts out the light" {
   set_time_limit(2m)
   tab = open_page()

@@ -1,6 +1,6 @@
 import test_tabs { BrowserTab, becomes_true, css, wait }
 import ../rules/trace { Reading }
-import ../tests/helpers/acting { walk_and_leave }
+import ../tests/helpers/acting { walk, walk_and_leave }
 import ../tests/helpers/looking { birds, figure, left_magnets, numbers_of, red_numbers }
 import ../tests/helpers/opening { open_page, open_table }
 
@@ -69,6 +69,26 @@ test "reversing the planet draws a closed loop with steps in it, and leaves the 
   expect sizes.max() == figure(tab, "Biggest cascade")
 }
 
+test "the line under the planet's button tells of each part of a reversal in turn" {
+  set_time_limit(2m)
+  tab = open_page()
+  tab.click("Cascades")
+  var lines = List<Text>()
+  for _ in 0..60 {
+    line = tab.texts(css(".hint[role=status]"))[0]
+    if lines.last() != line { lines.push(line) }
+    wait(1s)
+  }
+
+  expect lines == [
+    "First the field turns everyone north…",
+    "Now it swings south. Who will hold out?",
+    "And back north, by a different road.",
+    "The field fades, but the birds remember.",
+    "Reverse it slowly, and the birds draw a loop.",
+  ]
+}
+
 test "a reversal stops where it is when it's told to, or when the slider is taken" {
   set_time_limit(2m)
   tab = open_table()
@@ -85,6 +105,23 @@ test "a reversal stops where it is when it's told to, or when the slider is take
   tab.type("Planet's field", "25")
   wait(1s)
   expect not is_reversing(tab) and tab.value("Planet's field") == "25"
+}
+
+test "leaving, moving, removing, clearing and bringing back magnets don't stop a reversal" {
+  set_time_limit(2m)
+  tab = open_page()
+  tab.click("Reverse the planet")
+  for key in ["enter", "enter", "enter", "enter", "delete", "enter"] {
+    walk(tab, 1)
+    tab.press(key)
+    wait(500ms)
+  }
+
+  tab.click("Clear magnets")
+  wait(500ms)
+  tab.click("Bring back")
+  wait(500ms)
+  expect tab.is_visible("Stop reversing")
 }
 
 test "new pins in the middle of a reversal stop it, and start a clean chart" {
@@ -173,6 +210,33 @@ test "a left magnet changes the loop, and the last whole loop stays as a faint l
   expect not has_faint_line(tab) and left_magnets(tab) == ["lure 10 0"]
   tab.click("Reverse the planet")
   expect not has_faint_line(tab)
+}
+
+test "Cascades in the middle of a reversal starts afresh, with no faint line" {
+  set_time_limit(5m)
+  tab = open_page()
+  tab.click("Cascades")
+  wait_for_reversal(tab)
+  tab.click("Reverse the planet")
+  expect has_faint_line(tab)
+  wait(20s)
+  tab.click("Cascades")
+  expect not has_faint_line(tab)
+  wait_for_reversal(tab)
+  expect red_numbers(tab) == "88 58 94 48 88 58 94 48" and not has_faint_line(tab)
+}
+
+// This is one of README.md's known limits.
+test "at 100% stubbornness two loops differ, though nothing was changed" {
+  set_time_limit(5m)
+  tab = open_page()
+  tab.type("Stubbornness", "100")
+  for (pause, first_numbers) in [(20s, "31 27 30 "), (2s, "51 38 33 ")] {
+    wait(pause)
+    tab.click("Reverse the planet")
+    expect becomes_true(2m, () => not is_reversing(tab))
+    expect red_numbers(tab).starts_with(first_numbers) and figure(tab, "Biggest cascade") == 58
+  }
 }
 
 // This measures the text as the browser draws it.

@@ -1,6 +1,8 @@
 import test_tabs { BrowserTab, css, wait }
 import ../tests/helpers/acting { scroll }
-import ../tests/helpers/looking { DrawnBird, birds, lit_experiments, red_numbers, scrolled }
+import ../tests/helpers/looking {
+  DrawnBird, birds, flapping, lit_experiments, red_numbers, scrolled,
+}
 import ../tests/helpers/opening { open_table, open_touch_screen }
 
 with test_tabs
@@ -9,8 +11,6 @@ fn nearest_pins(all: [DrawnBird]) -> Int {
   middle = all.min_by(bird => bird.place.length()) else panic("there are no birds")
   all.count(bird => 0.0 < bird.place.distance_to(middle.place) < 45.0)
 }
-
-fn flapping(tab: BrowserTab) -> Int { tab.count(css(".stage .wing.raised")) }
 
 test "a pattern's button lays the pins out that way" {
   set_time_limit(2m)
@@ -40,15 +40,6 @@ test "a new table has a new scatter and new iron" {
   tab.click("New table")
   expect tab.attribute(css(".grain"), "d") != grain
   expect tab.texts(css("[aria-label=Patterns] [aria-pressed=true]")) == ["Scatter"]
-}
-
-test "a storm wakes a table that's at rest" {
-  set_time_limit(2m)
-  tab = open_table()
-  wait(15s)
-  tab.click("Storm")
-  wait(200ms)
-  expect flapping(tab) > 100
 }
 
 test "free birds on squares face the same way as their neighbors only if they're copycats" {

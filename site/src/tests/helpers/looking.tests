@@ -41,6 +41,8 @@ pub fn birds(tab: BrowserTab) -> List<DrawnBird> {
 
 pub fn DrawnBird.facing(self) -> Vector { Vector.toward(@degrees.to_radians()) }
 
+pub fn flapping(tab: BrowserTab) -> Int { tab.count(css(".stage .wing.raised")) }
+
 pub fn magnet_place(tab: BrowserTab) -> Vector? {
   if tab.count(css(".magnet")) == 0 { return none }
   numbers = numbers_of(tab, ".magnet", "transform")

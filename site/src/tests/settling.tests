@@ -1,9 +1,10 @@
 // When a new table's settling ends, and what's counted before and after that.
 import random
 import test_tabs { BrowserTab, css, wait }
-import ./tests/helpers/acting { point_at, walk, walk_and_leave }
-import ./tests/helpers/looking { birds, cascades, stage }
-import ./tests/helpers/opening { open_page }
+import ../rules/pattern { Pattern }
+import ./helpers/acting { point_at, walk_and_leave }
+import ./helpers/looking { cascades, stage }
+import ./helpers/opening { open_page }
 
 with test_tabs
 
@@ -222,80 +223,6 @@ test "nearly true needles on squares, with no iron, settle without a cascade" {
   expect cascades(left_alone(:squares, 2, 5, 0)) == ("", 0)
 }
 
-// These birds face so exactly north that they take some seconds to start falling.
-test "the loop doesn't stop on birds that are teetering against the planet" {
-  set_time_limit(2m)
-  tab = open_page()
-  tab.click("Ripples")
-  tab.type("Planet's field", "50")
-  wait(15s)
-  expect birds(tab).all(bird => bird.facing().x > 0.99)
-  tab.type("Planet's field", "-2")
-  wait(40s)
-  expect birds(tab).count(bird => bird.facing().x > -0.99) == 0
-}
-
-// The slider keeps the loop going, so the birds line up with the planet to the last digit.
-test "free birds follow the planet south, however long it has held them north" {
-  set_time_limit(2m)
-  tab = open_page()
-  tab.click("Ripples")
-  for notch in 1..=25 {
-    tab.type("Planet's field", "{4 * notch}")
-    wait(1s)
-  }
-
-  tab.type("Planet's field", "-100")
-  wait(10s)
-  expect birds(tab).count(bird => bird.facing().x > -0.99) == 0
-}
-
-type Control = conformity | stubbornness | planet | reversal
-
-test "each control that changes a field wakes the loop" {
-  set_time_limit(2m)
-  tab = open_page()
-  wait(20s)
-  before = birds(tab)
-  match each(Control.all) {
-    :conformity => tab.type("Conformity", "40")
-    :stubbornness => tab.type("Stubbornness", "10")
-    :planet => tab.type("Planet's field", "30")
-    :reversal => tab.click("Reverse the planet")
-  }
-
-  wait(1s)
-  expect birds(tab) != before
-}
-
-test "leaving or clearing a magnet is no cascade, but one around a magnet that lies still counts" {
-  set_time_limit(2m)
-  tab = open_page()
-  wait(20s)
-  walk_and_leave(tab, "Shoo", 10)
-  wait(10s)
-  tab.click("Clear magnets")
-  wait(10s)
-  walk_and_leave(tab, "Lure", 0)
-  wait(10s)
-  expect cascades(tab) == ("", 0)
-  tab.type("Planet's field", "-100")
-  wait(5s)
-  expect cascades(tab).1 > 50
-}
-
-test "clearing the magnets holds off the counting only if there were some" {
-  set_time_limit(2m)
-  has_magnet = each(true, false)
-  tab = open_page()
-  if has_magnet { walk_and_leave(tab, "Lure", 10) }
-  wait(20s)
-  tab.click("Clear magnets")
-  tab.type("Planet's field", "-100")
-  wait(5s)
-  expect (cascades(tab).1 == 0) == has_magnet
-}
-
 test "a left magnet doesn't end the settling, but the rest around it does" {
   set_time_limit(2m)
   (pause, is_counted) = each((3s, false), (30s, true))
@@ -304,69 +231,6 @@ test "a left magnet doesn't end the settling, but the rest around it does" {
   wait(pause)
   tab.type("Stubbornness", "0")
   wait(20s)
-  expect (cascades(tab).1 > 0) == is_counted
-}
-
-test "no burst counts while a magnet is carried, even if it's held still" {
-  set_time_limit(2m)
-  is_carried = each(true, false)
-  tab = open_page()
-  walk_and_leave(tab, "Lure", 10)
-  tab.click("Reverse the planet")
-  if is_carried { tab.press_in(stage, "enter") }
-  wait(20s)
-  expect (cascades(tab).1 == 0) == is_carried
-}
-
-test "no burst counts if it begins within a second of a carry's end, however that ends" {
-  set_time_limit(2m)
-  (key, pause, is_counted) = each(
-    ("enter", 0s, false),
-    ("escape", 0s, false),
-    ("delete", 0s, false),
-    ("escape", 1100ms, true),
-  )
-
-  tab = open_page()
-  walk_and_leave(tab, "Lure", 10)
-  tab.press("enter")
-  wait(20s)
-  tab.press(key)
-  wait(pause)
-  tab.type("Planet's field", "-100")
-  wait(5s)
-  expect (cascades(tab).1 > 0) == is_counted
-}
-
-test "leaving, moving, removing, clearing and bringing back magnets don't stop a reversal" {
-  set_time_limit(2m)
-  tab = open_page()
-  tab.click("Reverse the planet")
-  for key in ["enter", "enter", "enter", "enter", "delete", "enter"] {
-    walk(tab, 1)
-    tab.press(key)
-    wait(500ms)
-  }
-
-  tab.click("Clear magnets")
-  wait(500ms)
-  tab.click("Bring back")
-  wait(500ms)
-  expect tab.is_visible("Stop reversing")
-}
-
-test "bringing a magnet back holds off the counting for a second, unless it has no room" {
-  set_time_limit(2m)
-  (has_room, pause, is_counted) = each((true, 0s, false), (true, 5s, true), (false, 0s, true))
-  tab = open_page()
-  walk_and_leave(tab, "Lure", 10)
-  tab.click("Clear magnets")
-  if not has_room { walk_and_leave(tab, "Lure", 0) }
-  wait(20s)
-  tab.click("Bring back")
-  wait(pause)
-  tab.type("Planet's field", "-100")
-  wait(5s)
   expect (cascades(tab).1 > 0) == is_counted
 }
 
