@@ -9,13 +9,13 @@ import ./rules/flocks { Flocks }
 import ./rules/hand { Hold, arrived, follow, glide_toward }
 import ./rules/layout { Layout }
 import ./rules/left_magnets { Refusal }
+import ./rules/loops { Loops }
 import ./rules/magnet { Kind, Magnet }
 import ./rules/pattern { Pattern }
 import ./rules/rest { Rest }
-import ./rules/reversal { Reversal }
 import ./rules/storm { Storm }
 import ./rules/tabletop { Tabletop }
-import ./rules/trace { Reading, Trace }
+import ./rules/trace { Reading }
 import ./rules/vector { Vector }
 import ./rules/whirlpools { rings }
 
@@ -30,24 +30,16 @@ var seed = first_seed
 pub var pattern = first_pattern
 pub var top = Tabletop(Layout(first_pattern, first_seed), first_seed)
 pub var forces = Forces {}
-pub var reversal: Reversal? = none
-pub var trace = Trace()
+pub var loops = Loops()
 pub var cascades = Cascades()
 var rest = Rest()
-
-// This tells one reversal from the next, even if there's no pause between them.
-pub var reversal_count = 0
-
-// A loop that runs to its end is kept, and becomes the chart's faint line at the next reversal.
-var finished_loop: Trace? = none
-pub var earlier_loop: Trace? = none
 
 // This is the experiment that was chosen, until the pins, temper or left magnets are changed.
 pub var lit: Experiment? = none
 
 // The loop never stops with a reversal, a storm or the magnet's glide still to finish.
 tested claim if not animate.running {
-  @reversal is none
+  @loops.reversal is none
     and not @forces.storm.is_raging()
     and @forces.magnet.place == input.hand.place
     and @forces.magnet.strength == input.hand.hold.strength
@@ -150,7 +142,7 @@ pub fn bring_back() -> Refusal? {
 
 // Taking hold of the planet's slider takes over from a reversal.
 pub fn set_planet(strength: F64) {
-  @reversal = none
+  @loops.stop_reversal()
   change_planet(strength)
 }
 
@@ -162,14 +154,10 @@ fn change_planet(strength: F64) {
 
 pub fn toggle_reversal() {
   input.end_demo()
-  if @reversal is none { start_reversal() } else { @reversal = none }
-  @rest.touch()
-}
+  if @loops.reversal is none { @loops.start_reversal() } else { @loops.stop_reversal() }
 
-fn start_reversal() {
-  @earlier_loop = @finished_loop
-  @reversal = Reversal {}
-  @reversal_count += 1
+  // A reversal changes no force until its first step, so `wake` wouldn't start the loop for it.
+  @rest.touch()
 }
 
 pub fn arrange(chosen: Pattern) {
@@ -193,18 +181,15 @@ pub fn set_up(experiment: Experiment) {
   @forces.planet = experiment.planet
   experiment.lay_magnets(edit @forces.left)
   @lit = experiment
-  if experiment == :cascades { start_reversal() }
+  if experiment == :cascades { @loops.start_reversal() }
 }
 
 // No bird moves to another pin. The old ones go with their pins, and new ones come.
 fn lay_table() {
   input.end_demo()
   @top = Tabletop(Layout(@pattern, @seed), @seed)
-  @reversal = none
   @forces.planet = 0.0
-  @trace = Trace()
-  @finished_loop = none
-  @earlier_loop = none
+  @loops.clear()
   @cascades = Cascades()
   @rest = Rest()
   @lit = none
@@ -244,7 +229,7 @@ fn step() {
   @forces.storm.advance()
   advance_reversal()
   @top.step(@forces)
-  @trace.record(@reading)
+  @loops.record(@reading)
   is_forced = @forces.magnet.strength > Hold.high.strength or @forces.storm.is_raging()
   if is_forced { @cascades.ignore_this_burst() }
   @cascades.watch(@top, @reading)
@@ -260,15 +245,9 @@ fn advance_carry() {
 }
 
 fn advance_reversal() {
-  current = @reversal else return
+  if @loops.reversal is none { return }
+  if @loops.is_winding_up() { @cascades.clear() }
   var planet = @forces.planet
-  @reversal = current.advance(edit planet, @top.flapping_count())
+  @loops.advance(edit planet, @top.flapping_count())
   change_planet(planet)
-  if @reversal is none { @finished_loop = @trace }
-
-  // The loop gets a clean sheet.
-  if current.leg == :winding_up {
-    @trace = Trace()
-    @cascades.clear()
-  }
 }

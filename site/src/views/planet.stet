@@ -20,8 +20,8 @@ const table_stays = "(width < 620px) and (height >= 550px), "
 pub view Planet() {
   // A button that starts a reversal can be in sight while the chart isn't.
   task show_chart {
-    run while world.reversal is not none
-    restart on world.reversal_count
+    run while world.loops.reversal is not none
+    restart on world.loops.reversals_started
 
     // Otherwise the second half of a double click would land on some other control.
     await sleep(500ms)
@@ -31,8 +31,8 @@ pub view Planet() {
   <section>
     <h2>"The planet"</h2>
     <Chart
-      trace={world.trace}
-      earlier={world.earlier_loop}
+      trace={world.loops.trace}
+      earlier={world.loops.earlier}
       cascades={world.cascades.recent}
       now={world.reading}
     />
@@ -45,7 +45,7 @@ pub view Planet() {
       on.slide={world.set_planet(value)}
     />
     <button class="primary" on.click={world.toggle_reversal()}>
-      if world.reversal is none {
+      if world.loops.reversal is none {
         <Icon name={icons.arrow_left_right}/>
         "Reverse the planet"
       } else {
@@ -53,6 +53,6 @@ pub view Planet() {
         "Stop reversing"
       }
     </button>
-    <p class="hint" role="status">{caption(world.reversal?.leg)}</p>
+    <p class="hint" role="status">{caption(world.loops.reversal?.leg)}</p>
   </section>
 }
