@@ -1,5 +1,5 @@
 // The state of the table, and the loop that moves it.
-import ./input
+import ./grip
 import ./rules/balance { is_balanced }
 import ./rules/bird { step_seconds }
 import ./rules/cascades { Cascades }
@@ -41,13 +41,13 @@ pub var lit: Experiment? = none
 tested claim if not animate.running {
   @loops.reversal is none
     and not @forces.storm.is_raging()
-    and @forces.magnet.place == input.hand.place
-    and @forces.magnet.strength == input.hand.hold.strength
-    and if @forces.left.carry is some(carry) { carry.magnet.place == input.hand.place }
+    and @forces.magnet.place == grip.hand.place
+    and @forces.magnet.strength == grip.hand.hold.strength
+    and if @forces.left.carry is some(carry) { carry.magnet.place == grip.hand.place }
 }
 
 // No magnet is stranded in mid-carry, and the hand never has two.
-tested claim (@forces.left.carry is not none) == (input.hand.hold == :carrying)
+tested claim (@forces.left.carry is not none) == (grip.hand.hold == :carrying)
 tested claim if @forces.left.carry is not none { @forces.magnet.strength == 0.0 }
 
 // No control changes the birds or their fields without waking it.
@@ -58,10 +58,13 @@ pub live bearings = @top.bearings()
 pub live flocks = Flocks.of(@bearings, @neighbors)
 live all_rings = rings(@top.layout)
 pub live whirlpools = @all_rings.filter_map(ring => ring.whirlpool(@top.layout, @top.birds))
-pub live watched = @top.layout.nearest_pin(input.landing)
+pub live watched = @top.layout.nearest_pin(grip.landing)
 pub live reading = Reading { planet: @forces.planet, northward: @top.northward() }
 
 pub fn choose_magnet(kind: Kind) { @forces.magnet.kind = kind }
+
+// The hand's magnet glides after the hand, a step at a time. This changes it at once.
+pub fn set_magnet(magnet: Magnet) { @forces.magnet = magnet }
 
 pub fn set_conformity(share: F64) {
   if share != @forces.conformity { @lit = none }
@@ -71,14 +74,6 @@ pub fn set_conformity(share: F64) {
 pub fn set_stubbornness(share: F64) {
   if share != @forces.stubbornness { @lit = none }
   @forces.stubbornness = share
-}
-
-// The hand's magnet is as it was when the page opened, so it won't sweep in from anywhere.
-pub fn reset_magnet() { @forces.magnet = Magnet { kind: @forces.magnet.kind } }
-
-pub fn bring_magnet_down(place: Vector) {
-  @forces.magnet.place = place
-  @forces.magnet.strength = Hold.pressed.strength
 }
 
 pub fn leave_magnet(place: Vector) -> Refusal? {
@@ -121,7 +116,6 @@ pub fn remove_carried() {
 }
 
 pub fn clear_magnets() {
-  input.forget_left_magnets()
   if @forces.left.lying.is_empty() { return }
   @forces.left.clear()
   @cascades.note_handling()
@@ -153,7 +147,6 @@ fn change_planet(strength: F64) {
 }
 
 pub fn toggle_reversal() {
-  input.end_demo()
   if @loops.reversal is none { @loops.start_reversal() } else { @loops.stop_reversal() }
 
   // A reversal changes no force until its first step, so `wake` wouldn't start the loop for it.
@@ -161,7 +154,6 @@ pub fn toggle_reversal() {
 }
 
 pub fn arrange(chosen: Pattern) {
-  if chosen == @pattern { return }
   @pattern = chosen
   lay_table()
 }
@@ -171,8 +163,8 @@ pub fn lay_new_table() {
   lay_table()
 }
 
+// Call this once the left magnets have been cleared.
 pub fn set_up(experiment: Experiment) {
-  clear_magnets()
   @seed = first_seed
   @pattern = experiment.pattern
   lay_table()
@@ -186,7 +178,6 @@ pub fn set_up(experiment: Experiment) {
 
 // No bird moves to another pin. The old ones go with their pins, and new ones come.
 fn lay_table() {
-  input.end_demo()
   @top = Tabletop(Layout(@pattern, @seed), @seed)
   @forces.planet = 0.0
   @loops.clear()
@@ -198,7 +189,7 @@ fn lay_table() {
 pub fn raise_storm() { @forces.storm = Storm(F64(Random.below(1000))) }
 
 task wake {
-  restart on @forces, input.hand
+  restart on @forces, grip.hand
 
   @rest.touch()
 }
@@ -223,9 +214,9 @@ task animate {
 }
 
 fn step() {
-  follow(edit @forces.magnet, input.hand)
+  follow(edit @forces.magnet, grip.hand)
   advance_carry()
-  input.advance()
+  grip.advance()
   @forces.storm.advance()
   advance_reversal()
   @top.step(@forces)
@@ -239,7 +230,7 @@ fn step() {
 fn advance_carry() {
   carry = @forces.left.carry else return
   var magnet = copy carry.magnet
-  glide_toward(edit magnet, input.hand.place)
+  glide_toward(edit magnet, grip.hand.place)
   @forces.left.carry_to(magnet.place, magnet.along)
   @cascades.note_handling()
 }

@@ -1,6 +1,7 @@
 // The buttons in the corners that the round table leaves free.
 import icons { Icon }
 import ../chimes
+import ../controls
 import ../world
 import ./about { About }
 
@@ -16,7 +17,7 @@ pub view Corners() {
   <button class="corner bottom start" on.click={world.raise_storm()}>
     <Icon name={icons.cloud_lightning}/><span>"Storm"</span>
   </button>
-  <button class="corner bottom finish" on.click={world.lay_new_table()}>
+  <button class="corner bottom finish" on.click={controls.lay_new_table()}>
     <Icon name={icons.dices}/><span>"New table"</span>
   </button>
   if @is_explaining { <About on.close={@is_explaining = false}/> }

@@ -1,4 +1,5 @@
 // The buttons that set up an experiment, and a line on what to look for in it.
+import ../controls
 import ../rules/experiment { Experiment }
 import ../world
 
@@ -22,7 +23,7 @@ pub view Experiments() {
     <h2>"Things to try"</h2>
     <div class="choices" role="group" aria-label="Experiments">
       for experiment in Experiment.all {
-        <button aria-pressed={experiment == world.lit} on.click={world.set_up(experiment)}>
+        <button aria-pressed={experiment == world.lit} on.click={controls.set_up(experiment)}>
           {label(experiment)}
         </button>
       }

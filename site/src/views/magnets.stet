@@ -45,7 +45,7 @@ pub view MagnetPicker() {
       <button aria-pressed={input.is_leaving} on.click={input.toggle_leaving()}>
         "Leave a magnet"
       </button>
-      <button on.click={world.clear_magnets()}>"Clear magnets"</button>
+      <button on.click={input.clear_magnets()}>"Clear magnets"</button>
       <button disabled={world.forces.left.removed.is_empty()} on.click={input.bring_back()}>
         "Bring back"
       </button>

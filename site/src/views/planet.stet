@@ -1,5 +1,6 @@
 // The planet's controls, with their chart.
 import icons { Icon }
+import ../controls
 import ../rules/reversal { Leg }
 import ../world
 import ./chart { Chart }
@@ -44,7 +45,7 @@ pub view Planet() {
       is_signed={true}
       on.slide={world.set_planet(value)}
     />
-    <button class="primary" on.click={world.toggle_reversal()}>
+    <button class="primary" on.click={controls.toggle_reversal()}>
       if world.loops.reversal is none {
         <Icon name={icons.arrow_left_right}/>
         "Reverse the planet"

@@ -1,5 +1,6 @@
 // The controls for the pins and for the birds' temper.
 import random
+import ../controls
 import ../rules/pattern { Pattern }
 import ../world
 import ./drawing { point }
@@ -9,7 +10,7 @@ pub view PinPicker() {
     <h2>"The pins"</h2>
     <div class="choices" role="group" aria-label="Patterns">
       for pattern in Pattern.all {
-        <button aria-pressed={pattern == world.pattern} on.click={world.arrange(pattern)}>
+        <button aria-pressed={pattern == world.pattern} on.click={controls.choose_pattern(pattern)}>
           <svg viewBox="-125 -125 250 250" aria-hidden="true">
             <path class="sample" d={sample(pattern)}/>
           </svg>
