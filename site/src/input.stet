@@ -153,20 +153,20 @@ fn put_down() {
 
 pub fn remove_carried() {
   if not grip.is_carrying { return }
-  world.remove_carried()
+  world.handle_left((edit left) => left.remove_carried())
   grip.end_press()
 }
 
 pub fn clear_magnets() {
   if grip.is_carrying { put_away() }
   @refusal = none
-  world.clear_magnets()
+  world.handle_left((edit left) => left.clear())
 }
 
 // A carried magnet goes back first, so that none of those that return can take its place.
 pub fn bring_back() {
   if grip.is_carrying { put_away() }
-  report(world.bring_back(), is_bringing_back: true)
+  report(world.handle_left((edit left) => left.bring_back()), is_bringing_back: true)
 }
 
 fn report(answer: Refusal?, is_bringing_back: Bool = false) {
@@ -177,7 +177,7 @@ fn report(answer: Refusal?, is_bringing_back: Bool = false) {
 
 pub fn put_away() {
   demo.end()
-  if grip.is_carrying { world.put_back() }
+  if grip.is_carrying { world.handle_left((edit left) => left.put_back()) }
   grip.put_away()
 }
 

@@ -8,7 +8,7 @@ import ./rules/field { Forces }
 import ./rules/flocks { Flocks }
 import ./rules/hand { Hold, arrived, follow, glide_toward }
 import ./rules/layout { Layout }
-import ./rules/left_magnets { Refusal }
+import ./rules/left_magnets { LeftMagnets, Refusal }
 import ./rules/loops { Loops }
 import ./rules/magnet { Kind, Magnet }
 import ./rules/pattern { Pattern }
@@ -76,62 +76,42 @@ pub fn set_stubbornness(share: F64) {
   @forces.stubbornness = share
 }
 
+// Every change to the left magnets is made through this, which does the bookkeeping. Rearranging
+// them puts out the lit experiment. That holds off the cascades too, and so does any part of a
+// carry.
+pub fn handle_left<T>(handle: fn(edit LeftMagnets) -> T) -> T {
+  before = copy @forces.left
+  answer = handle(edit @forces.left)
+  is_rearranged = not @forces.left.is_arranged_as(before)
+  is_carry = before.carry is not none or @forces.left.carry is not none
+  if is_rearranged { @lit = none }
+  if is_rearranged or is_carry { @cascades.note_handling() }
+  answer
+}
+
 pub fn leave_magnet(place: Vector) -> Refusal? {
-  if @forces.left.leave(arrived(@forces.magnet, place)) is some(refusal) { return refusal }
+  magnet = arrived(@forces.magnet, place)
+  refusal = handle_left((edit left) => left.leave(magnet))
 
   // It was the one in the hand, which would pull a second time if it faded out as usual.
-  @forces.magnet.strength = 0.0
-  @cascades.note_handling()
-  @lit = none
-  none
+  if refusal is none { @forces.magnet.strength = 0.0 }
+  refusal
 }
 
 // The result is the center of the magnet that was picked up, if there was one at this place.
 pub fn pick_up(place: Vector) -> Vector? {
-  @forces.left.pick_up(place)
+  handle_left((edit left) => left.pick_up(place))
   center = try @forces.left.carry?.magnet.place
   @forces.magnet.strength = 0.0
-  @cascades.note_handling()
   center
 }
 
 pub fn put_down(place: Vector) -> Refusal? {
-  carry = @forces.left.carry else panic("no magnet is being carried")
-  @forces.left.carry_to(place, arrived(carry.magnet, place).along)
-  @cascades.note_handling()
-  refusal = @forces.left.put_down()
-  if not @forces.left.lying.all(magnet => carry.before.has(magnet)) { @lit = none }
-  refusal
-}
-
-pub fn put_back() {
-  @forces.left.put_back()
-  @cascades.note_handling()
-}
-
-pub fn remove_carried() {
-  @forces.left.remove_carried()
-  @cascades.note_handling()
-  @lit = none
-}
-
-pub fn clear_magnets() {
-  if @forces.left.lying.is_empty() { return }
-  @forces.left.clear()
-  @cascades.note_handling()
-  @lit = none
-}
-
-// The result is none if they all came back.
-pub fn bring_back() -> Refusal? {
-  waiting = @forces.left.removed.size
-  refusal = @forces.left.bring_back()
-  if @forces.left.removed.size < waiting {
-    @cascades.note_handling()
-    @lit = none
-  }
-
-  refusal
+  handle_left((edit left) => {
+    carry = left.carry else panic("no magnet is being carried")
+    left.carry_to(place, arrived(carry.magnet, place).along)
+    left.put_down()
+  })
 }
 
 // Taking hold of the planet's slider takes over from a reversal.
@@ -165,13 +145,14 @@ pub fn lay_new_table() {
 
 // Call this once the left magnets have been cleared.
 pub fn set_up(experiment: Experiment) {
+  // These are part of the new table, so they come first, and it starts with no handling on record.
+  handle_left((edit left) => experiment.lay_magnets(edit left))
   @seed = first_seed
   @pattern = experiment.pattern
   lay_table()
   @forces.conformity = experiment.conformity
   @forces.stubbornness = experiment.stubbornness
   @forces.planet = experiment.planet
-  experiment.lay_magnets(edit @forces.left)
   @lit = experiment
   if experiment == :cascades { @loops.start_reversal() }
 }
@@ -231,8 +212,7 @@ fn advance_carry() {
   carry = @forces.left.carry else return
   var magnet = copy carry.magnet
   glide_toward(edit magnet, grip.hand.place)
-  @forces.left.carry_to(magnet.place, magnet.along)
-  @cascades.note_handling()
+  handle_left((edit left) => left.carry_to(magnet.place, magnet.along))
 }
 
 fn advance_reversal() {

@@ -248,6 +248,17 @@ spec fn cleared_and_brought_back(left: LeftMagnets) -> [Magnet] {
   later.lying
 }
 
+// Whether the same magnets lie the same way in both, in any order. A carried one counts as lying
+// where it was picked up.
+pub fn LeftMagnets.is_arranged_as(self, other: LeftMagnets) -> Bool {
+  (ours, theirs) = (@as_last_laid(), other.as_last_laid())
+  ours.size == theirs.size and ours.all(magnet => theirs.has(magnet))
+}
+
+fn LeftMagnets.as_last_laid(self) -> [Magnet] {
+  if @carry is some(carry) { carry.before } else { @lying }
+}
+
 // The field of all these magnets together with the one that's `held`.
 pub fn LeftMagnets.field_with(self, held: Magnet, place: Vector) -> Vector {
   claim identical(result, total_field(held, all_of(self), place))

@@ -76,3 +76,31 @@ test "only as many come back as make six" {
   expect norths(left.lying) == [-150.0, 150.0, -300.0, -200.0, -100.0, 0.0]
   expect norths(left.removed) == [100.0, 200.0]
 }
+
+type CarryEnd = put_back | refused | put_down_unmoved | put_down_elsewhere | removed
+
+test "a carry rearranges the magnets only when it ends with one moved or removed" {
+  var left = LeftMagnets()
+  for x in [0.0, 200.0] { expect left.leave(Magnet { place: Vector { x } }) is none }
+
+  before = copy left
+  left.pick_up(Vector {})
+  left.carry_to(Vector { x: 150.0 }, Vector { x: 1.0 })
+  expect left.is_arranged_as(before)
+
+  end = each(CarryEnd.all)
+  match end {
+    :put_back => left.put_back()
+    :refused => expect left.put_down() == :too_close
+    :put_down_unmoved | :put_down_elsewhere => {
+      left.carry_to(
+        Vector { x: if end == :put_down_unmoved { 0.0 } else { 20.0 } },
+        Vector { x: 1.0 },
+      )
+      expect left.put_down() is none
+    }
+    :removed => left.remove_carried()
+  }
+
+  expect left.is_arranged_as(before) == (end is :put_back | :refused | :put_down_unmoved)
+}
