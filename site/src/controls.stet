@@ -1,7 +1,7 @@
 // The buttons that lay a table or reverse the planet. Each ends the demonstration, whose magnet
 // would spoil what it shows.
 import ./demo
-import ./input
+import ./handling
 import ./rules/experiment { Experiment }
 import ./rules/pattern { Pattern }
 import ./world
@@ -19,7 +19,7 @@ pub fn lay_new_table() {
 
 pub fn set_up(experiment: Experiment) {
   demo.end()
-  input.clear_magnets()
+  handling.clear_magnets()
   world.set_up(experiment)
 }
 

@@ -6,9 +6,9 @@ import ./rules/cascades { Cascades }
 import ./rules/experiment { Experiment }
 import ./rules/field { Forces }
 import ./rules/flocks { Flocks }
-import ./rules/hand { Hold, arrived, follow, glide_toward }
+import ./rules/hand { Hold, follow, glide_toward }
 import ./rules/layout { Layout }
-import ./rules/left_magnets { LeftMagnets, Refusal }
+import ./rules/left_magnets { LeftMagnets }
 import ./rules/loops { Loops }
 import ./rules/magnet { Kind, Magnet }
 import ./rules/pattern { Pattern }
@@ -16,7 +16,6 @@ import ./rules/rest { Rest }
 import ./rules/storm { Storm }
 import ./rules/tabletop { Tabletop }
 import ./rules/trace { Reading }
-import ./rules/vector { Vector }
 import ./rules/whirlpools { rings }
 
 // This table's patches make a good first loop, so everyone starts with it.
@@ -87,31 +86,6 @@ pub fn handle_left<T>(handle: fn(edit LeftMagnets) -> T) -> T {
   if is_rearranged { @lit = none }
   if is_rearranged or is_carry { @cascades.note_handling() }
   answer
-}
-
-pub fn leave_magnet(place: Vector) -> Refusal? {
-  magnet = arrived(@forces.magnet, place)
-  refusal = handle_left((edit left) => left.leave(magnet))
-
-  // It was the one in the hand, which would pull a second time if it faded out as usual.
-  if refusal is none { @forces.magnet.strength = 0.0 }
-  refusal
-}
-
-// The result is the center of the magnet that was picked up, if there was one at this place.
-pub fn pick_up(place: Vector) -> Vector? {
-  handle_left((edit left) => left.pick_up(place))
-  center = try @forces.left.carry?.magnet.place
-  @forces.magnet.strength = 0.0
-  center
-}
-
-pub fn put_down(place: Vector) -> Refusal? {
-  handle_left((edit left) => {
-    carry = left.carry else panic("no magnet is being carried")
-    left.carry_to(place, arrived(carry.magnet, place).along)
-    left.put_down()
-  })
 }
 
 // Taking hold of the planet's slider takes over from a reversal.

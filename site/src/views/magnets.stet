@@ -1,5 +1,5 @@
 // The four magnets, and the buttons that choose between them and leave them on the table.
-import ../input
+import ../handling
 import ../rules/left_magnets { Refusal, base_radius, is_on_table }
 import ../rules/magnet { Kind, Magnet }
 import ../world
@@ -42,11 +42,11 @@ pub view MagnetPicker() {
     </div>
     <p class="hint">{description(@chosen)}</p>
     <div class="choices">
-      <button aria-pressed={input.is_leaving} on.click={input.toggle_leaving()}>
+      <button aria-pressed={handling.is_leaving} on.click={handling.toggle_leaving()}>
         "Leave a magnet"
       </button>
-      <button on.click={input.clear_magnets()}>"Clear magnets"</button>
-      <button disabled={world.forces.left.removed.is_empty()} on.click={input.bring_back()}>
+      <button on.click={handling.clear_magnets()}>"Clear magnets"</button>
+      <button disabled={world.forces.left.removed.is_empty()} on.click={handling.bring_back()}>
         "Bring back"
       </button>
     </div>
@@ -57,8 +57,8 @@ pub view MagnetPicker() {
 // is drawn afresh, so that a screen reader hears a repeated one too.
 pub view RefusalLine() {
   <p class="refusal" role="status">
-    if input.refusal is some(refusal) {
-      <span key={input.refusal_count}>{reason(refusal, input.was_bringing_back)}</span>
+    if handling.refused is some(refused) {
+      <span key={refused.repeats}>{reason(refused.reason, refused.was_bringing_back)}</span>
     }
   </p>
 }

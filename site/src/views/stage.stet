@@ -1,4 +1,5 @@
 // The table and everything on it.
+import ../handling
 import ../input
 import ../rules/vector { Vector }
 import ../world
@@ -87,7 +88,7 @@ fn handle_key(event: KeyEvent) {
     " " => if not event.repeat { input.toggle_press() }
     "Enter" => if not event.repeat { input.enter() }
     // A Mac's Delete key is called Backspace.
-    "Delete" | "Backspace" => input.remove_carried()
+    "Delete" | "Backspace" => handling.remove_carried()
     "Escape" => input.put_away()
     else => return
   }
