@@ -4,7 +4,7 @@ import ../controls
 import ../rules/reversal { Leg }
 import ../world
 import ./chart { Chart }
-import ./settings { Slider }
+import ./slider { Slider }
 
 table caption(leg: Leg?) -> Str {
   none               => "Reverse it slowly, and the birds draw a loop."
