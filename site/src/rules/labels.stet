@@ -1,9 +1,12 @@
 // Finds room on the chart for its red numbers, so that none covers another.
 import ./vector { Vector }
 
-// A spot is measured in tenths of the chart's unit, from the middle of its paper.
-const paper_half_width = 1350
-const paper_half_height = 950
+// The chart's paper reaches this far each way from its middle, in the chart's own units.
+pub const paper = Vector { x: 135.0, y: 95.0 }
+
+// A spot is measured in tenths of those units, from that middle.
+const paper_half_width = tenths(paper.x)
+const paper_half_height = tenths(paper.y)
 
 // These leave room for a wide font, and for a space that keeps two numbers from reading as one.
 const digit_width = 80

@@ -1,20 +1,23 @@
 // The chart of how the birds answer the planet.
 import ../rules/cascades { Cascade }
-import ../rules/labels { Spot, spread }
+import ../rules/labels { Spot, paper, spread }
 import ../rules/trace { Reading, Trace }
 import ../rules/vector { Vector }
-import ./drawing { polyline }
+import ./drawing { line, polyline }
 
 // The plot's middle is the origin, and a reading of 1 is this far from it.
-const half_width = 125.0
-const half_height = 85.0
+const half_width = paper.x - 10.0
+const half_height = paper.y - 10.0
+
+// There's room for the axes' names to the left of the paper and below it.
+const view_box = "{-paper.x - 21.0} {-paper.y - 3.0} {2.0 * paper.x + 26.0} {2.0 * paper.y + 26.0}"
 
 fn plot(reading: Reading) -> Vector {
   Vector { x: reading.planet * half_width, y: -reading.northward * half_height }
 }
 
 pub view Chart(trace: Trace, earlier: Trace?, cascades: [Cascade], now: Reading) {
-  live line = polyline(trace.readings.map(plot))
+  live dark_line = polyline(trace.readings.map(plot))
   live dot = plot(now)
   live spots = spread(cascades.map(wanted_spot))
   live comparison = if earlier is none { "" } else { ", with the earlier loop as a faint line" }
@@ -22,13 +25,13 @@ pub view Chart(trace: Trace, earlier: Trace?, cascades: [Cascade], now: Reading)
   <svg
     id="chart"
     class="chart"
-    viewBox="-156 -98 296 216"
+    viewBox={view_box}
     role="img"
     aria-label="A chart of which way the birds face, against the planet's field{@comparison}"
   >
     <Axes/>
     if earlier is some(finished) { <EarlierLoop trace={finished}/> }
-    <path class="trace" d={@line}/>
+    <path class="trace" d={@dark_line}/>
     <circle class="now" cx={@dot.x.round_to(1)} cy={@dot.y.round_to(1)} r="4"/>
     for i, cascade in cascades key i { <Label cascade={cascade} spot={@spots[i]}/> }
   </svg>
@@ -38,8 +41,8 @@ pub view Chart(trace: Trace, earlier: Trace?, cascades: [Cascade], now: Reading)
 // field.
 view EarlierLoop(trace: Trace) {
   <path class="earlier" d={polyline(trace.readings.map(plot))}/>
-  <path class="swatch" d="M-129-85h12"/>
-  <text class="legend" x="-113" y="-81.5">"earlier loop"</text>
+  <path class="swatch" d="M{-half_width - 4.0} {-half_height}h12"/>
+  <text class="legend" x={12.0 - half_width} y={3.5 - half_height}>"earlier loop"</text>
 }
 
 fn is_falling(cascade: Cascade) -> Bool { cascade.middle.planet < 0.0 }
@@ -63,14 +66,27 @@ view Label(cascade: Cascade, spot: Spot) {
   </text>
 }
 
+fn across(y: F64) -> Text { line(Vector { x: -paper.x, y }, Vector { x: paper.x, y }) }
+fn down(x: F64) -> Text { line(Vector { x, y: -paper.y }, Vector { x, y: paper.y }) }
+
 view Axes() {
-  <rect class="paper" x="-135" y="-95" width="270" height="190" rx="6"/>
-  <path class="grid" d="M-135-42.5H135M-135 42.5H135M-62.5-95V95M62.5-95V95"/>
-  <path class="axes" d="M-135 0H135M0-95V95"/>
-  <text x={-half_width} y="111">"S"</text>
-  <text y="111">"the planet's field"</text>
-  <text x={half_width} y="111">"N"</text>
-  <text x="-146" y={4.0 - half_height}>"N"</text>
-  <text transform="rotate(-90)" y="-142">"the way the birds face"</text>
-  <text x="-146" y={4.0 + half_height}>"S"</text>
+  (below, beside) = (paper.y + 16.0, -paper.x - 11.0)
+  halves = [-0.5, 0.5].map(share => across(share * half_height) + down(share * half_width))
+
+  <rect
+    class="paper"
+    x={-paper.x}
+    y={-paper.y}
+    width={2.0 * paper.x}
+    height={2.0 * paper.y}
+    rx="6"
+  />
+  <path class="grid" d={halves.join("")}/>
+  <path class="axes" d={across(0.0) + down(0.0)}/>
+  <text x={-half_width} y={below}>"S"</text>
+  <text y={below}>"the planet's field"</text>
+  <text x={half_width} y={below}>"N"</text>
+  <text x={beside} y={4.0 - half_height}>"N"</text>
+  <text transform="rotate(-90)" y={beside + 4.0}>"the way the birds face"</text>
+  <text x={beside} y={4.0 + half_height}>"S"</text>
 }
