@@ -30,7 +30,8 @@ body {
 
 .title { grid-area: title }
 
-/* The table is centered beside the panels, and stays in the window if they're taller than that. */
+/* The table is centered beside the panels, and stays in the window if they're taller than that.
+   views/planet.stet reads its position, and scrolls to the chart only where that's sticky. */
 .table {
   position: sticky;
   inset-block: 1.25rem;

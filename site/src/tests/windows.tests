@@ -136,6 +136,20 @@ test "every reversal brings the table and the chart into sight, in all the windo
   expect cut_off == []
 }
 
+// These are just outside the windows in which the table stays put.
+test "a reversal doesn't scroll the page where that would take the table out of sight" {
+  set_time_limit(2m)
+  (width, height) = each((375, 549), (620, 700), (699, 400), (740, 741))
+  tab = open_page()
+  tab.resize(width, height)
+  tab.focus("Cascades")
+  scroll(tab, -5000.0)
+  tab.press("enter")
+  wait(1s)
+  expect tab.is_visible("Stop reversing") and scrolled(tab) == 0.0
+  expect not is_in_window(tab.bounding_box(css(".chart")), width, height)
+}
+
 test "a small phone shows why a magnet can't come back" {
   set_time_limit(2m)
   tab = open_touch_screen(320, 640)

@@ -1,4 +1,5 @@
 // The planet's controls, with their chart.
+import browser
 import icons { Icon }
 import ../controls
 import ../rules/reversal { Leg }
@@ -14,9 +15,12 @@ table caption(leg: Leg?) -> Str {
   some(:easing_off)  => "The field fades, but the birds remember."
 }
 
-// In these windows, style.css keeps the table in sight while the controls scroll.
-const table_stays = "(width < 620px) and (height >= 550px), "
-  + "(width >= 700px) and (orientation: landscape), (width >= 1150px)"
+// style.css decides in which windows the table stays put while the controls scroll. In the others,
+// scrolling to the chart would take the birds out of sight.
+fn table_stays_in_sight() -> Bool {
+  drawing = document.query_selector(".table") else panic("the page has no table")
+  window.get_computed_style(drawing).get_property_value("position") == "sticky"
+}
 
 pub view Planet() {
   // A button that starts a reversal can be in sight while the chart isn't.
@@ -26,7 +30,7 @@ pub view Planet() {
 
     // Otherwise the second half of a double click would land on some other control.
     await sleep(500ms)
-    if Window.matches_media(table_stays) { Window.scroll_into_view("chart") }
+    if table_stays_in_sight() { Window.scroll_into_view("chart") }
   }
 
   <section>
