@@ -234,7 +234,8 @@ test "at 100% stubbornness two loops differ, though nothing was changed" {
   for (pause, first_numbers) in [(20s, "31 27 30 "), (2s, "51 38 33 ")] {
     wait(pause)
     tab.click("Reverse the planet")
-    expect becomes_true(2m, () => not is_reversing(tab))
+    wait(45s)
+    expect is_reversing(tab) and becomes_true(1m, () => not is_reversing(tab))
     expect red_numbers(tab).starts_with(first_numbers) and figure(tab, "Biggest cascade") == 58
   }
 }
