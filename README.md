@@ -261,7 +261,7 @@ The code is in site/src. No entry here calls one above it.
 | controls.stet | This has the buttons that lay a table or reverse the planet. |
 | handling.stet | This leaves, carries, clears and brings back magnets, and keeps the last refusal. |
 | demo.stet | This plays the opening demonstration. |
-| world.stet | This has the table's state and the frame loop. Every change to the left magnets goes through its `handle_left`. |
+| world.stet | This has the table's state and the frame loop. Other files change the left magnets only through its `handle_left`. |
 | grip.stet | This keeps where the hand is, and how it holds the magnet. |
 | rules/ | These have no vars or views, and hold all that's proved. Start at tabletop.stet, flocks.stet and left_magnets.stet. |
 

@@ -75,9 +75,9 @@ pub fn set_stubbornness(share: F64) {
   @forces.stubbornness = share
 }
 
-// Every change to the left magnets is made through this, which does the bookkeeping. Rearranging
-// them puts out the lit experiment. That holds off the cascades too, and so does any part of a
-// carry.
+// Other files can change the left magnets only through this, which does the bookkeeping.
+// Rearranging them puts out the lit experiment. That holds off the cascades too, and so does any
+// part of a carry.
 pub fn handle_left<T>(handle: fn(edit LeftMagnets) -> T) -> T {
   before = copy @forces.left
   answer = handle(edit @forces.left)
@@ -182,11 +182,13 @@ fn step() {
   @rest.watch(@top)
 }
 
+// A glide rearranges nothing, so this spares each step the copy that `handle_left` would make.
 fn advance_carry() {
   carry = @forces.left.carry else return
   var magnet = copy carry.magnet
   glide_toward(edit magnet, grip.hand.place)
-  handle_left((edit left) => left.carry_to(magnet.place, magnet.along))
+  @forces.left.carry_to(magnet.place, magnet.along)
+  @cascades.note_handling()
 }
 
 fn advance_reversal() {

@@ -252,9 +252,6 @@ spec fn cleared_and_brought_back(left: LeftMagnets) -> [Magnet] {
 // where it was picked up.
 pub fn LeftMagnets.is_arranged_as(self, other: LeftMagnets) -> Bool {
   (ours, theirs) = (@as_last_laid(), other.as_last_laid())
-
-  // This is asked at every step of a carry, when they're in the same order.
-  if ours == theirs { return true }
   ours.size == theirs.size and ours.all(magnet => theirs.has(magnet))
 }
 
